@@ -1,0 +1,76 @@
+// A plate of pinholes. The hidden emblem is one, and so is the player's trial plate.
+import ./grid { Cell, Move, side }
+
+pub type Plate { pub readonly holes: List<Cell> }
+  // A cell is either a hole or it isn't, so no cell is punched twice.
+  claim @holes.all_distinct(hole => hole)
+
+pub fn Plate.new(cells: [Cell] = []) -> Plate {
+  claim every cell: Cell { result.has(cell) == cells.has(cell) }
+
+  var plate = Plate { holes: [] }
+  for cell in cells {
+    if not plate.has(cell) { plate.toggle(cell) }
+  }
+
+  plate
+}
+
+// Reads a drawing of rows with spaces between them, such as "o.. ..o", where each o is a hole.
+pub fn Plate.drawn(drawing: Str) -> Plate {
+  var cells = List<Cell>()
+  for row, marks in drawing.words().list() {
+    for column, mark in marks.bytes {
+      if mark == 'o' {
+        cells.push(Cell.at(column, row) else panic("the drawing is too large"))
+      }
+    }
+  }
+
+  Plate(cells)
+}
+
+pub fn Plate.has(self, cell: Cell) -> Bool { @holes.has(cell) }
+
+// Punches the cell, or fills it in if it's a hole already.
+pub fn Plate.toggle(edit self, cell: Cell) {
+  claim @has(cell) != old @has(cell)
+  claim every other: Cell { other == cell or @has(other) == old @has(other) }
+
+  if @has(cell) { @holes.retain(hole => hole != cell) } else { @holes.push(cell) }
+}
+
+// Returns none if the move would carry a hole off the grid.
+pub fn Plate.moved(self, move: Move) -> Plate? {
+  if @holes.any(hole => hole.moved(move) is none) { return none }
+  Plate { holes: @holes.map(hole => hole.moved(move) else hole) }
+}
+
+// Whether the plates have the same holes, in whatever order those were punched.
+pub fn Plate.is_same_as(self, other: Plate) -> Bool {
+  @holes.all(hole => other.has(hole)) and other.holes.all(hole => @has(hole))
+}
+
+// Whether the other plate is this one, shifted, half-turned, both or neither.
+pub fn Plate.is_twin_of(self, other: Plate) -> Bool {
+  claim result == any move: Move { @lands_on(other, move) }
+
+  for right in 1 - side..side {
+    invariant every move: Move { move.right >= right or not @lands_on(other, move) }
+
+    for down in 1 - side..side {
+      invariant every move: Move {
+        move.right != right or move.down >= down or not @lands_on(other, move)
+      }
+
+      if @lands_on(other, Move { right, down }) { return true }
+      if @lands_on(other, Move { right, down, is_turned: true }) { return true }
+    }
+  }
+
+  false
+}
+
+pub fn Plate.lands_on(self, other: Plate, move: Move) -> Bool {
+  @moved(move) is some(moved) and moved.is_same_as(other)
+}
