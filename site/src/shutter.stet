@@ -1,0 +1,27 @@
+// Four blades that close in from the edges of a plate, and leave a window between them.
+import ./grid { Cell, Line, side }
+
+// The first and last columns and rows that are left uncovered. By default it's wide open.
+pub data Shutter { left: Line = 0, right: Line = side - 1, top: Line = 0, bottom: Line = side - 1 }
+  where left <= right and top <= bottom
+
+// The window that has these two cells in opposite corners.
+pub fn Shutter.between(corner: Cell, opposite: Cell) -> Shutter {
+  claim result.uncovers(corner) and result.uncovers(opposite)
+
+  Shutter {
+    left: min(corner.column, opposite.column),
+    right: max(corner.column, opposite.column),
+    top: min(corner.row, opposite.row),
+    bottom: max(corner.row, opposite.row),
+  }
+}
+
+pub fn Shutter.uncovers(self, cell: Cell) -> Bool {
+  @left <= cell.column <= @right and @top <= cell.row <= @bottom
+}
+
+pub fn Shutter.is_open(self) -> Bool { self == Shutter {} }
+
+expect Shutter.between(Cell { column: 5, row: 1 }, Cell { column: 2, row: 3 })
+  == Shutter { left: 2, right: 5, top: 1, bottom: 3 }

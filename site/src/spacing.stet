@@ -1,0 +1,37 @@
+// The distance and direction between two holes, which is all that their stripes depend on.
+import ./grid { Cell, Line, Offset, side }
+
+// A pair of holes has no first and second, so a spacing always points down the page, or to the
+// right if it's level.
+pub data Spacing { right: Offset, down: Line } where down > 0 or right >= 0
+
+pub fn Spacing.between(a: Cell, b: Cell) -> Spacing {
+  claim Cell.at(a.column + result.right, a.row + result.down) == b
+    or Cell.at(b.column + result.right, b.row + result.down) == a
+
+  (right, down) = (b.column - a.column, b.row - a.row)
+  if down > 0 or (down == 0 and right >= 0) {
+    Spacing { right, down }
+  } else {
+    Spacing { right: -right, down: -down }
+  }
+}
+
+// Every spacing that two different cells can have.
+pub const spacings: List<Spacing> = list_spacings()
+
+fn list_spacings() -> List<Spacing> {
+  var found = List<Spacing>()
+  for down in 0..side {
+    for right in 1 - side..side {
+      if down > 0 or right > 0 { found.push(Spacing { right, down }) }
+    }
+  }
+
+  found
+}
+
+expect spacings.size == 84
+
+expect Spacing.between(Cell { column: 1, row: 5 }, Cell { column: 4, row: 3 })
+  == Spacing { right: -3, down: 2 }
