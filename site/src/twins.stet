@@ -26,6 +26,16 @@ pub proof fn twins_cast_the_same_light(plate: Plate, other: Plate) {
   open_shutter_lights_every_hole(other)
 }
 
+// The order in which holes were punched makes no difference, behind any shutter.
+pub proof fn same_holes_cast_the_same_light(plate: Plate, other: Plate, shutter: Shutter) {
+  require plate.is_same_as(other)
+  claim Light.through(plate, shutter) == Light.through(other, shutter)
+
+  same_holes_are_a_reordering(plate, other)
+  permutation_filter(plate.holes, other.holes, hole => shutter.uncovers(hole))
+  reordering_keeps_the_pairs(lit_holes(plate, shutter), lit_holes(other, shutter))
+}
+
 spec fn has_same_pairs(holes: [Cell], others: [Cell]) -> Bool {
   holes.size == others.size
     and every spacing: Spacing { count_ends(holes, spacing) == count_ends(others, spacing) }
