@@ -17,6 +17,8 @@ pub fn Spacing.between(a: Cell, b: Cell) -> Spacing {
   }
 }
 
+pub fn Spacing.length_squared(self) -> Int { @right * @right + @down * @down }
+
 // Every spacing that two different cells can have.
 pub const spacings: List<Spacing> = list_spacings()
 

@@ -1,0 +1,39 @@
+// Choosing what a hint says.
+import ./grid { Cell }
+import ./plate { Plate }
+import ./spacing { Spacing, spacings }
+
+// Whether stepping by this spacing from one hole of the plate lands on another.
+pub fn occurs(spacing: Spacing, plate: Plate) -> Bool {
+  plate.holes.any(from => plate.holes.any(to => {
+    to != from and to.column == from.column + spacing.right and to.row == from.row + spacing.down
+  }))
+}
+
+// Returns a spacing of the emblem that hasn't been named yet, or none if all have been.
+pub fn choose(emblem: Plate, trial: Plate, named: [Spacing]) -> Spacing? {
+  claim if result is some(hint) { occurs(hint, emblem) and not named.has(hint) }
+
+  // What the trial plate lacks is the most use, and of that the widest, whose stripes are the
+  // hardest to count.
+  spacings
+    .filter(spacing => occurs(spacing, emblem) and not named.has(spacing))
+    .max_by(spacing => (not occurs(spacing, trial), spacing.length_squared()))
+}
+
+test "a hint names the widest spacing that the trial plate lacks" {
+  emblem = Plate.drawn("o...o .o...")
+  (widest, next) = (Spacing { right: 4, down: 0 }, Spacing { right: -3, down: 1 })
+  expect choose(emblem, Plate(), []) == widest
+  expect choose(emblem, Plate(), [widest]) == next
+  expect choose(emblem, Plate.drawn(". .o...o"), []) == next
+}
+
+test "hints run out only when every pair of holes has been named" (cells: List<Cell>) {
+  emblem = Plate(cells)
+  var named = List<Spacing>()
+  while choose(emblem, Plate(), named) is some(hint) { named.push(hint) }
+  for a in emblem.holes {
+    for b in emblem.holes { expect named.has(Spacing.between(a, b)) == (a != b) }
+  }
+}

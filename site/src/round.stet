@@ -1,0 +1,80 @@
+// One player's work on one gate. The emblem is private to this file, so the rest of the page learns
+// about it only through what the player has paid for.
+import ./hint
+import ./light { Light }
+import ./plate { Plate }
+import ./spacing { Spacing }
+import ./verdict { Exposure, Verdict, judge }
+
+pub type Round {
+  emblem: Plate,
+  pub readonly trial: Plate,
+  pub readonly exposures: List<Exposure> = [],
+  pub readonly hints: List<Spacing> = [],
+  pub readonly is_open: Bool = false,
+}
+  // Hints name only a spacing that really occurs between two hidden holes.
+  claim every named in @hints { hint.occurs(named, @emblem) }
+  // Nobody pays twice for the same picture or the same hint.
+  claim @exposures.all_distinct(exposure => exposure) and @hints.all_distinct(named => named)
+  // A gate only stands open for an answer that it accepts.
+  claim if @is_open { judge(@trial, @emblem, @exposures) == :accepted }
+
+pub fn Round.new(emblem: Plate, trial: Plate = Plate()) -> Round { Round { emblem, trial } }
+
+pub fn Round.hole_count(self) -> Size { @emblem.holes.size }
+
+// A hint costs as much as an exposure.
+pub fn Round.cost(self) -> Int { @exposures.size + @hints.size }
+
+// Takes a picture, unless it has been taken already or the gate is open.
+pub fn Round.expose(edit self, exposure: Exposure) {
+  spec is_new = not old @is_open and not old @exposures.has(exposure)
+  claim if is_new {
+    identical(self, Round { ..old self, exposures: old @exposures + [exposure] })
+  }
+
+  claim if not is_new { identical(self, old self) }
+
+  if not @is_open and not @exposures.has(exposure) { @exposures.push(exposure) }
+}
+
+// The emblem's light in that exposure, or none if it hasn't been taken.
+pub fn Round.emblem_light(self, exposure: Exposure) -> Light? {
+  claim (result is none) == not @exposures.has(exposure)
+  claim if result is some(light) { light == Light.through(@emblem, exposure.shutter) }
+
+  if not @exposures.has(exposure) { return none }
+  Light.through(@emblem, exposure.shutter)
+}
+
+pub fn Round.revealed_emblem(self) -> Plate? {
+  claim (result is none) == not @is_open
+
+  if @is_open { @emblem } else { none }
+}
+
+pub fn Round.has_hint_left(self) -> Bool {
+  not @is_open and hint.choose(@emblem, @trial, @hints) is not none
+}
+
+pub fn Round.take_hint(edit self) {
+  if @is_open { return }
+  if hint.choose(@emblem, @trial, @hints) is some(named) { @hints.push(named) }
+}
+
+// The plate that opened a gate stays in it.
+pub fn Round.set_trial(edit self, trial: Plate) {
+  if not @is_open { @trial = trial }
+}
+
+// Trying costs nothing, and changes nothing unless the gate opens.
+pub fn Round.try_gate(edit self) -> Verdict {
+  claim @is_open == verdict.is_acceptable(@trial, @emblem, @exposures)
+  claim @is_open == (result == :accepted)
+  claim identical(self, Round { ..old self, is_open: @is_open })
+
+  found = judge(@trial, @emblem, @exposures)
+  @is_open = found == :accepted
+  found
+}
