@@ -15,6 +15,18 @@ pub fn Cell.at(column: Int, row: Int) -> Cell? {
   Cell { column: try Line.of(column), row: try Line.of(row) }
 }
 
+// The cell that's nearest to a point, which is given as fractions of the grid's width and height.
+pub fn Cell.nearest(across: F64, down: F64) -> Cell {
+  Cell {
+    column: (across * F64(side)).floor().to_int_clamped(0, side - 1),
+    row: (down * F64(side)).floor().to_int_clamped(0, side - 1),
+  }
+}
+
+// Columns have letters and rows have numbers, so the top left cell is A1.
+pub fn column_name(column: Line) -> Text { "{Char(u8('A') + u8(column))}" }
+pub fn Cell.name(self) -> Text { "{column_name(@column)}{@row + 1}" }
+
 // Every cell, in reading order.
 pub const cells: List<Cell> =
   List.filled_by(side * side, i => Cell { column: i % side, row: i / side })

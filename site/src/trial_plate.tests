@@ -1,0 +1,45 @@
+import test_tabs { css, open_blank_tab, open_tab }
+import ./player { drag, middle_of, point_at_cell, punched }
+
+with test_tabs
+
+fn plate() -> Text { css(".plate") }
+
+test "a click punches a cell, and another fills it in" {
+  tab = open_tab("/")
+  tab.click("G1")
+  expect punched(tab) == ["G1", "C3", "D5"]
+  tab.click("C3")
+  expect punched(tab) == ["G1", "D5"]
+}
+
+test "a hole is dragged, and stops short of another one" {
+  tab = open_tab("/")
+  drag(tab, plate(), ["C3", "D4", "D5"])
+  expect punched(tab) == ["D4", "D5"]
+  drag(tab, plate(), ["D4", "E4", "D4"])
+  expect punched(tab) == ["D4", "D5"]
+}
+
+test "a drag that's interrupted changes nothing, and nor does a second finger" {
+  tab = open_blank_tab()
+  tab.add_touch_screen()
+  tab.visit("/")
+  (from, to) = (middle_of(tab, plate(), "C3"), middle_of(tab, plate(), "F2"))
+  tab.finger_down(plate(), from.0, from.1)
+  tab.finger_move(plate(), to.0, to.1)
+  tab.finger_down(plate(), 5.0, 5.0, finger: 2)
+  tab.finger_up(finger: 2)
+  expect punched(tab) == ["F2", "D5"]
+  tab.cancel_touch()
+  expect punched(tab) == ["C3", "D5"]
+  tab.tap("A1")
+  expect punched(tab) == ["A1", "C3", "D5"]
+}
+
+test "the keyboard moves over the plate, stops at its edge and punches" {
+  tab = open_tab("/")
+  tab.focus("B1")
+  for key in ["left", "left", "down", "space"] { tab.press(key) }
+  expect tab.is_focused("A2") and punched(tab) == ["A2", "C3", "D5"]
+}
