@@ -6,11 +6,51 @@
   --night: #050914;
   --ice: #cfeaff;
   --frost: #93a9c9;
-  --beam: #3ee6a8;
+  --brass: #e3c583;
   --font-heading: "Iowan Old Style", "Palatino Linotype", Palatino, Georgia, serif;
 }
 
 body { background: var(--night); }
 
-.bench { display: grid; grid-template-columns: 360px 240px; gap: 2rem; align-items: start; }
+.page {
+  --background: var(--night);
+  --card: #0c1528;
+  --popover: #0c1528;
+  --muted-foreground: var(--frost);
+  --border: #24345a;
+  min-height: 100dvh;
+}
+
+main { max-width: 1480px; margin: 0 auto; padding: 0 24px 32px; }
+
 .picture { display: block; width: 100%; height: auto; }
+
+/* The bench reads like the light's own path, from each plate in to the wall in the middle. */
+.bench {
+  --throw: 32px;
+  display: grid;
+  grid-template: "gate emblem trial plate" auto / 1.1fr 1.55fr 1.55fr 1fr;
+  gap: 12px;
+}
+
+.panel { display: flex; flex-direction: column; gap: 10px; min-width: 0; }
+
+.panel h3 {
+  display: flex;
+  justify-content: space-between;
+  align-items: baseline;
+  color: var(--ice);
+  font-size: 1.05rem;
+  font-weight: 400;
+}
+
+.panel h3 small { color: var(--frost); font: 0.78rem var(--font-sans); }
+.panel > button { min-height: 42px; font-weight: 600; }
+
+.gate-panel { grid-area: gate; margin: 0 20px 0 24px; }
+.emblem-wall { grid-area: emblem; }
+.trial-wall { grid-area: trial; }
+.plate-panel { --blade-opacity: 0.6; grid-area: plate; margin-left: 20px; }
+
+/* Holds a plate, with the shutter and anything else that lies over it. */
+.mount { position: relative; container-type: inline-size; }

@@ -1,20 +1,21 @@
-import ./game
-import ./light { Light }
-import ./picture { Picture }
-import ./shutter { Shutter }
+import ./gate_panel { GatePanel }
+import ./lantern
 import ./trial_plate { TrialPlate }
+import ./walls { EmblemWall, TrialWall }
 
 view Page() {
-  <div class="dark page">
+  <div class="dark page" style.--beam={lantern.beam.css_color}>
     <h1>"Light Through the Ice Gate"</h1>
-    <main class="bench">
-      <Picture
-        light={Light.through(game.trial, Shutter {})}
-        beam={:jade}
-        size={420}
-        label="Your plate's light"
-      />
-      <TrialPlate/>
+    <main>
+      <div class="bench">
+        <GatePanel/>
+        <EmblemWall/>
+        <TrialWall/>
+        <section class="panel plate-panel" aria-label="Your plate">
+          <h3>"Your plate"</h3>
+          <div class="mount"><TrialPlate/><lantern.Blades/></div>
+        </section>
+      </div>
     </main>
   </div>
 }

@@ -1,6 +1,8 @@
 // The state of the game, and everything that the player can do to it.
 import ./grid { Cell }
 import ./grip { Grip }
+import ./lantern
+import ./light { Light }
 import ./plate { Plate }
 import ./round { Round }
 
@@ -10,6 +12,13 @@ pub var current = Round(Plate.drawn(". . . ..o..o"), trial: Plate.drawn(". . ..o
 pub var held: Grip? = none
 
 pub live trial = @held?.while_held() else @current.trial
+
+pub live trial_light = Light.through(@trial, lantern.shutter)
+
+// This is none until an exposure has been taken with the lantern's present settings.
+pub live emblem_light = @current.emblem_light(lantern.settings)
+
+pub fn expose() { @current.expose(lantern.settings) }
 
 fn set_trial(plate: Plate) {
   @held = none

@@ -1,5 +1,5 @@
 // What the page tests share: the things that a player does, and ways to read the page back.
-import test_tabs { BrowserTab }
+import test_tabs { BrowserTab, TestColor, css }
 import ./grid
 
 // The cells of the trial plate that are punched, in reading order.
@@ -23,4 +23,28 @@ pub fn drag(tab: BrowserTab, target: Str, path: [Str]) {
   tab.pointer_down()
   for name in path[1..] { point_at_cell(tab, target, name) }
   tab.pointer_up()
+}
+
+pub fn gate_face() -> Text { css(".gate-face") }
+pub fn plate() -> Text { css(".plate") }
+pub fn emblem_wall() -> Text { css(".emblem-wall canvas") }
+pub fn trial_wall() -> Text { css(".trial-wall canvas") }
+
+// Clicks each of the cells, which are given as in "A1 C4".
+pub fn punch(tab: BrowserTab, names: Str) {
+  for name in names.words() { tab.click(name) }
+}
+
+// The color at a point of a canvas, which is given as fractions of its width and height.
+pub fn color_in(tab: BrowserTab, canvas: Str, across: F64, down: F64) -> TestColor {
+  box = tab.bounding_box(canvas)
+  tab.color_at(canvas, box.width * across, box.height * down)
+}
+
+// Colors from all over a picture.
+pub fn sample(tab: BrowserTab, canvas: Str) -> List<TestColor> {
+  List.filled_by(
+    12,
+    i => color_in(tab, canvas, 0.2 + 0.053 * F64(i), 0.25 + 0.043 * F64(i * 5 % 12)),
+  )
 }

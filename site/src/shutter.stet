@@ -23,5 +23,12 @@ pub fn Shutter.uncovers(self, cell: Cell) -> Bool {
 
 pub fn Shutter.is_open(self) -> Bool { self == Shutter {} }
 
+// Names the window by its corners, as in "B1–D7".
+pub fn Shutter.name(self) -> Text {
+  if @is_open() { return "open" }
+  (first, last) = (Cell { column: @left, row: @top }, Cell { column: @right, row: @bottom })
+  if first == last { first.name() } else { "{first.name()}–{last.name()}" }
+}
+
 expect Shutter.between(Cell { column: 5, row: 1 }, Cell { column: 2, row: 3 })
   == Shutter { left: 2, right: 5, top: 1, bottom: 3 }

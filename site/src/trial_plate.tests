@@ -1,9 +1,7 @@
-import test_tabs { css, open_blank_tab, open_tab }
-import ./player { drag, middle_of, point_at_cell, punched }
+import test_tabs { open_blank_tab, open_tab }
+import ./player { drag, middle_of, plate, punched }
 
 with test_tabs
-
-fn plate() -> Text { css(".plate") }
 
 test "a click punches a cell, and another fills it in" {
   tab = open_tab("/")

@@ -1,0 +1,25 @@
+.gate-face {
+  display: block;
+  width: 100%;
+  height: auto;
+  border-radius: 4px;
+  box-shadow: 0 0 0 3px #0a1122, 0 0 0 4px #7fb2e0, 0 0 34px color-mix(in srgb, var(--beam) 22%, transparent);
+  cursor: crosshair;
+  touch-action: none;
+}
+
+.shutter-state {
+  display: flex;
+  justify-content: space-between;
+  gap: 0.5rem;
+  margin-top: 22px;
+  color: var(--frost);
+  font-size: 0.78rem;
+  white-space: nowrap;
+}
+
+.shutter-state button { min-height: 0; height: auto; font-size: inherit; }
+
+.expose { border: 0; background: var(--beam); color: #04101a; box-shadow: 0 0 22px -4px var(--beam); }
+.expose:hover { filter: brightness(1.12); }
+.expose:disabled { background: #9fc4ff14; color: var(--frost); box-shadow: none; opacity: 1; }

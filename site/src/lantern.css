@@ -1,0 +1,73 @@
+.beams { display: grid; grid-template-columns: repeat(4, 1fr); gap: 4px; }
+
+.beams button {
+  display: grid;
+  justify-items: center;
+  gap: 5px;
+  padding: 7px 0 3px;
+  border-radius: 8px;
+  color: var(--frost);
+  font-size: 0.75rem;
+}
+
+.beams button::before {
+  content: "";
+  width: 13px;
+  height: 13px;
+  rotate: 45deg;
+  border-radius: 2px;
+  background: linear-gradient(135deg, #fff -30%, var(--gem) 55%);
+  opacity: 0.6;
+}
+
+.beams button:hover { background: #9fc4ff14; }
+.beams button[aria-pressed="true"] { color: #fff; background: color-mix(in srgb, var(--gem) 18%, transparent); }
+.beams button[aria-pressed="true"]::before { opacity: 1; box-shadow: 0 0 12px 2px var(--gem); }
+
+/* A thumb is half a cell wide, which lines its outer side up with the edge of its blade. */
+.blade-slider {
+  --thumb-width: calc(100cqw / 14);
+  position: absolute;
+  width: 100cqw;
+  height: 22px;
+}
+
+.blade-slider.across { top: calc(100% + 6px); left: 0; }
+.blade-slider.down { top: 0; left: -6px; rotate: 90deg; transform-origin: 0 0; }
+.blade-slider :global(input) { appearance: none; height: 22px; background: none; cursor: grab; }
+.blade-slider :global(input)::-webkit-slider-runnable-track { height: 4px; border-radius: 0; background: #2b3a56; }
+.blade-slider :global(input)::-moz-range-track { height: 4px; border-radius: 0; background: #2b3a56; }
+
+.blade-slider :global(input)::-webkit-slider-thumb {
+  appearance: none;
+  width: var(--thumb-width);
+  height: 18px;
+  margin-top: -7px;
+  border: 0;
+  border-radius: 3px;
+  background: var(--brass);
+}
+
+.blade-slider :global(input)::-moz-range-thumb {
+  width: var(--thumb-width);
+  height: 18px;
+  border: 0;
+  border-radius: 3px;
+  background: var(--brass);
+}
+
+.blades { position: absolute; inset: 0; overflow: hidden; border-radius: 4px; pointer-events: none; opacity: var(--blade-opacity, 1); }
+
+.blade {
+  position: absolute;
+  background: repeating-linear-gradient(45deg, #0b101c 0 7px, #111827 7px 14px);
+  box-shadow: 0 0 0 2px #c9a55c, 0 0 12px 2px #000a;
+  transition: width 160ms, height 160ms;
+}
+
+.blade.left, .blade.right { top: 0; bottom: 0; }
+.blade.top, .blade.bottom { left: 0; right: 0; }
+.blade.left { left: -2px; }
+.blade.right { right: -2px; }
+.blade.top { top: -2px; }
+.blade.bottom { bottom: -2px; }

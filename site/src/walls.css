@@ -1,0 +1,41 @@
+.screen { position: relative; aspect-ratio: 1; border-radius: 6px; background: #000; box-shadow: 0 0 0 1px #2a3b5e; }
+.screen :global(.picture) { position: relative; border-radius: 6px; }
+.emblem-wall :global(.picture) { animation: develop 600ms ease-out; }
+
+@keyframes develop {
+  from { opacity: 0; filter: blur(10px) brightness(3); }
+  35% { opacity: 1; }
+}
+
+.unlit {
+  position: absolute;
+  inset: 0;
+  display: grid;
+  place-content: center;
+  gap: 0.4rem;
+  padding: 12%;
+  color: var(--ice);
+  font: italic 1.2rem var(--font-heading);
+  text-align: center;
+}
+
+.unlit small { color: var(--frost); font: 0.82rem/1.4 var(--font-sans); }
+
+/* The light fans out from each plate to its wall, across the gap between them. */
+@media (width > 1000px) {
+  .screen::before {
+    content: "";
+    position: absolute;
+    top: 0;
+    bottom: 0;
+    width: var(--throw);
+    opacity: 0;
+    transition: opacity 400ms;
+    background: linear-gradient(to right, var(--beam), transparent 130%);
+    clip-path: polygon(0 42%, 100% 0, 100% 100%, 0 58%);
+  }
+
+  .screen.lit::before { opacity: 0.45; }
+  .emblem-wall .screen::before { right: 100%; }
+  .trial-wall .screen::before { left: 100%; scale: -1 1; }
+}

@@ -1,0 +1,58 @@
+// The far wall, with the emblem's light and the trial plate's light side by side.
+import ./game
+import ./lantern
+import ./light { Light }
+import ./picture { Picture }
+
+const picture_size = 420
+
+pub view EmblemWall() {
+  <section class="panel wall emblem-wall" aria-label="The emblem's wall">
+    <h3>
+      "The emblem’s light" if game.emblem_light is some(light) { <LightMeter light={light}/> }
+    </h3>
+    <div class="screen" class.lit={game.emblem_light is not none}>
+      if game.emblem_light is some(light) {
+        <Picture
+          key={lantern.settings}
+          light={light}
+          beam={lantern.beam}
+          size={picture_size}
+          label="The emblem's light"
+        />
+      } else {
+        <p class="unlit">
+          "The wall is dark."<small>"Press Expose to see what this beam and shutter cast."</small>
+        </p>
+      }
+    </div>
+  </section>
+}
+
+pub view TrialWall() {
+  <section class="panel wall trial-wall" aria-label="Your wall">
+    <h3>"Your light" <LightMeter light={game.trial_light}/></h3>
+    <div class="screen" class.lit={game.trial_light.holes > 0}>
+      <Picture
+        light={game.trial_light}
+        beam={lantern.beam}
+        size={picture_size}
+        label="Your plate's light"
+      />
+      if game.trial.holes.is_empty() {
+        <p class="unlit">
+          "Your plate is blank."<small>"Punch a hole to let the beam through."</small>
+        </p>
+      } else if game.trial_light.holes == 0 {
+        <p class="unlit">
+          "No light gets through."<small>"The shutter covers all of your holes."</small>
+        </p>
+      }
+    </div>
+  </section>
+}
+
+// Each hole lets the same amount of light through, so the total gives their number.
+view LightMeter(light: Light) {
+  <small class="light-meter">"{light.holes.with_noun("hole", "holes")} lit"</small>
+}

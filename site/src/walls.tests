@@ -1,0 +1,29 @@
+import test_tabs { open_tab }
+import ./player { color_in, emblem_wall, punch, sample, trial_wall }
+
+with test_tabs
+
+// The first emblem is two holes that are 3 cells apart in a row. So its first dark stripe is a
+// sixth of an order from the middle, and its first bright one a third. Half the wall is 1.5 orders
+// of jade light, and 1.147 of ruby.
+test "the stripes fall where the waves say, and ruby's are wider than jade's" {
+  tab = open_tab("/")
+  tab.click("Expose")
+  expect color_in(tab, emblem_wall(), 0.5 + 1.0 / 18.0, 0.4).g < 20
+  bright = color_in(tab, emblem_wall(), 0.5 + 1.0 / 9.0, 0.4)
+  expect bright.g > 200 and bright.r < 100
+
+  tab.click("Ruby")
+  tab.click("Expose")
+  expect color_in(tab, emblem_wall(), 0.5727, 0.4).r < 20
+  red = color_in(tab, emblem_wall(), 0.6453, 0.4)
+  expect red.r > 200 and red.g < 100
+}
+
+test "the two walls show the same pixels once the plate is the emblem's twin" {
+  tab = open_tab("/")
+  tab.click("Expose")
+  expect sample(tab, emblem_wall()) != sample(tab, trial_wall())
+  punch(tab, "D5 F3")
+  expect sample(tab, emblem_wall()) == sample(tab, trial_wall())
+}
