@@ -29,7 +29,10 @@ main { max-width: 1480px; margin: 0 auto; padding: 0 24px 32px; }
 .bench {
   --throw: 32px;
   display: grid;
-  grid-template: "gate emblem trial plate" auto / 1.1fr 1.55fr 1.55fr 1fr;
+  grid-template:
+    "gate emblem trial plate" auto
+    "gate compare compare plate" 1fr
+    / 1.1fr 1.5fr 1.5fr 1.1fr;
   gap: 12px;
 }
 
@@ -50,7 +53,11 @@ main { max-width: 1480px; margin: 0 auto; padding: 0 24px 32px; }
 .gate-panel { grid-area: gate; margin: 0 20px 0 24px; }
 .emblem-wall { grid-area: emblem; }
 .trial-wall { grid-area: trial; }
-.plate-panel { --blade-opacity: 0.6; grid-area: plate; margin-left: 20px; }
+.plate-panel { --blade-opacity: 0.6; grid-area: plate; margin: 0 24px 0 20px; }
+.comparison { grid-area: compare; }
 
 /* Holds a plate, with the shutter and anything else that lies over it. */
 .mount { position: relative; container-type: inline-size; }
+
+.notebook { display: grid; grid-template-columns: 1fr minmax(0, 380px); gap: 20px 32px; margin: 16px 24px 0; }
+.placeholder { color: var(--frost); font-size: 0.84rem; }

@@ -21,6 +21,17 @@
 
 .unlit small { color: var(--frost); font: 0.82rem/1.4 var(--font-sans); }
 
+.screen :global(.ruler) { position: absolute; inset: 0; width: 100%; height: 100%; fill: none; }
+
+.comparison { display: grid; grid-template-columns: 1fr auto; align-content: start; align-items: start; gap: 8px 16px; font-size: 0.86rem; }
+.comparison p { color: var(--frost); }
+.comparison strong { color: #fff; }
+.comparison label { font-size: inherit; }
+.gauge { grid-column: 1 / -1; height: 6px; border-radius: 3px; background: #16223d; }
+.gauge div { height: 100%; border-radius: inherit; background: var(--beam); box-shadow: 0 0 10px var(--beam); transition: width 200ms; }
+.exact { --beam: var(--brass); }
+.exact strong { color: var(--brass); }
+
 /* The light fans out from each plate to its wall, across the gap between them. */
 @media (width > 1000px) {
   .screen::before {

@@ -2,9 +2,13 @@
 import ./game
 import ./lantern
 import ./light { Light }
+import ./likeness { Likeness }
 import ./picture { Picture }
+import ./ruler { Ruler }
 
 const picture_size = 420
+
+var shows_ruler = true
 
 pub view EmblemWall() {
   <section class="panel wall emblem-wall" aria-label="The emblem's wall">
@@ -20,6 +24,7 @@ pub view EmblemWall() {
           size={picture_size}
           label="The emblem's light"
         />
+        if @shows_ruler { <Ruler beam={lantern.beam}/> }
       } else {
         <p class="unlit">
           "The wall is dark."<small>"Press Expose to see what this beam and shutter cast."</small>
@@ -47,9 +52,27 @@ pub view TrialWall() {
         <p class="unlit">
           "No light gets through."<small>"The shutter covers all of your holes."</small>
         </p>
+      } else if @shows_ruler {
+        <Ruler beam={lantern.beam}/>
       }
     </div>
   </section>
+}
+
+pub view Comparison() {
+  live likeness = game.emblem_light.map(light => Likeness.of(light, game.trial_light))
+
+  <div class="comparison" class.exact={@likeness?.is_exact else false}>
+    <div class="gauge"><div style.width="{@likeness?.percent() else 0}%"></div></div>
+    <p role="status">
+      if @likeness is some(likeness) {
+        <strong>"{likeness.percent()}% alike."</strong> " {likeness.describe()}"
+      } else {
+        "Your own light is free to look at. The emblem’s costs one exposure."
+      }
+    </p>
+    <label><input type="checkbox" role="switch" checked={edit @shows_ruler}/>"Ruler"</label>
+  </div>
 }
 
 // Each hole lets the same amount of light through, so the total gives their number.

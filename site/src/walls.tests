@@ -1,4 +1,4 @@
-import test_tabs { open_tab }
+import test_tabs { css, open_tab, role }
 import ./player { color_in, emblem_wall, punch, sample, trial_wall }
 
 with test_tabs
@@ -26,4 +26,28 @@ test "the two walls show the same pixels once the plate is the emblem's twin" {
   expect sample(tab, emblem_wall()) != sample(tab, trial_wall())
   punch(tab, "D5 F3")
   expect sample(tab, emblem_wall()) == sample(tab, trial_wall())
+}
+
+test "the gauge follows the plate" {
+  tab = open_tab("/")
+  tab.click("Expose")
+  gauge = css(".comparison p")
+  expect tab.texts(gauge) == ["0% alike. You have 0 of its 1 set of stripes, and 1 stray set."]
+  tab.click("F3")
+  expect tab.texts(gauge) == ["33% alike. You have 1 of its 1 set of stripes, and 2 stray sets."]
+  tab.click("D5")
+  expect tab.texts(gauge) == ["100% alike. The two lights are exactly the same."]
+}
+
+test "the ruler's arms are one order long, and it can be put away" {
+  tab = open_tab("/")
+  tab.click("Ruby")
+  tab.click("Expose")
+
+  // Half the wall is 100 units, and 780 / 680 orders.
+  expect tab.attribute(css(".emblem-wall .ruler path:last-child"), "d")?.starts_with("M 0 -87.179")
+    == true
+  expect tab.count(css(".ruler")) == 2
+  tab.click(role(:switch, "Ruler"))
+  expect tab.count(css(".ruler")) == 0
 }

@@ -1,0 +1,19 @@
+import test_tabs { css, open_tab }
+import ./player { drag, emblem_wall, gate_face, punch, sample }
+
+with test_tabs
+
+test "each exposure is kept and scored with its own shutter, and goes back on the wall for free" {
+  tab = open_tab("/")
+  tab.click("Expose")
+  first = sample(tab, emblem_wall())
+  tab.click("Amber")
+  drag(tab, gate_face(), ["A4", "G7"])
+  tab.click("Expose")
+  punch(tab, "D5 F3")
+  expect tab.texts(css(".print .facts > *"))
+    == ["1. Jade", "No shutter", "100% alike", "2. Amber", "A4–G7", "0% alike"]
+
+  tab.click(css(".album li:first-child button"))
+  expect sample(tab, emblem_wall()) == first and tab.count(css(".print")) == 2
+}
