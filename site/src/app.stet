@@ -1,7 +1,9 @@
+import widgets/tooltips
 import ./album { Album }
 import ./gate_panel { GatePanel }
+import ./hint_panel { HintPanel }
 import ./lantern
-import ./trial_plate { TrialPlate }
+import ./plate_panel { PlatePanel }
 import ./walls { Comparison, EmblemWall, TrialWall }
 
 view Page() {
@@ -13,12 +15,10 @@ view Page() {
         <EmblemWall/>
         <TrialWall/>
         <Comparison/>
-        <section class="panel plate-panel" aria-label="Your plate">
-          <h3>"Your plate"</h3>
-          <div class="mount"><TrialPlate/><lantern.Blades/></div>
-        </section>
+        <PlatePanel/>
       </div>
-      <div class="notebook"><Album/></div>
+      <div class="notebook"><Album/><HintPanel/></div>
     </main>
+    <tooltips.Tooltips/>
   </div>
 }

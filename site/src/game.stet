@@ -1,10 +1,12 @@
 // The state of the game, and everything that the player can do to it.
-import ./grid { Cell }
+import extra/undo { History }
+import ./grid { Cell, Move }
 import ./grip { Grip }
 import ./lantern
 import ./light { Light }
 import ./plate { Plate }
 import ./round { Round }
+import ./verdict { Verdict }
 
 pub var current = Round(Plate.drawn(". . . ..o..o"), trial: Plate.drawn(". . ..o . ...o"))
 
@@ -18,12 +20,46 @@ pub live trial_light = Light.through(@trial, lantern.shutter)
 // This is none until an exposure has been taken with the lantern's present settings.
 pub live emblem_light = @current.emblem_light(lantern.settings)
 
+var history = History<Plate>.new()
+pub live can_undo = @history.can_undo() and not @current.is_open
+pub live can_edit_holes = not @current.trial.holes.is_empty() and not @current.is_open
+
+// The last try, which is only worth mentioning until something changes.
+var last_try: (Round, Verdict)? = none
+
+pub live last_verdict = if @last_try is some((tried, verdict)) and tried == @current {
+  some(verdict)
+} else {
+  none
+}
+
 pub fn expose() { @current.expose(lantern.settings) }
+
+pub fn take_hint() { @current.take_hint() }
+
+pub fn try_gate() {
+  @held = none
+  verdict = @current.try_gate()
+  @last_try = (@current, verdict)
+  if verdict is :misplaced(at) | :contradicted(at) { lantern.set(@current.exposures[at]) }
+}
 
 fn set_trial(plate: Plate) {
   @held = none
+  if @current.is_open or plate.is_same_as(@current.trial) { return }
+  @history.record(@current.trial)
   @current.set_trial(plate)
 }
+
+pub fn undo() {
+  @held = none
+  var plate = copy @current.trial
+  if @history.undo(edit plate) { @current.set_trial(plate) }
+}
+
+pub fn clear() { set_trial(Plate()) }
+
+pub fn move_all(move: Move) { set_trial(@current.trial.moved(move) else return) }
 
 pub fn toggle(cell: Cell) {
   var plate = copy @current.trial
@@ -31,7 +67,9 @@ pub fn toggle(cell: Cell) {
   set_trial(plate)
 }
 
-pub fn press(cell: Cell) { @held = Grip(@current.trial, cell) }
+pub fn press(cell: Cell) {
+  if not @current.is_open { @held = Grip(@current.trial, cell) }
+}
 
 pub fn drag_to(cell: Cell) {
   if edit @held is some(held) { held.drag_to(cell) }

@@ -19,6 +19,12 @@ pub fn Spacing.between(a: Cell, b: Cell) -> Spacing {
 
 pub fn Spacing.length_squared(self) -> Int { @right * @right + @down * @down }
 
+// The step from the upper hole to the lower one, as in "3 left, 2 down".
+pub fn Spacing.describe(self) -> Text {
+  across = "{@right.abs()} {if @right < 0 { "left" } else { "right" }}"
+  if @down == 0 { across } else if @right == 0 { "{@down} down" } else { "{across}, {@down} down" }
+}
+
 // Every spacing that two different cells can have.
 pub const spacings: List<Spacing> = list_spacings()
 
@@ -37,3 +43,6 @@ expect spacings.size == 84
 
 expect Spacing.between(Cell { column: 1, row: 5 }, Cell { column: 4, row: 3 })
   == Spacing { right: -3, down: 2 }
+
+expect Spacing { right: -3, down: 2 }.describe() == "3 left, 2 down"
+expect Spacing { right: 0, down: 2 }.describe() == "2 down"

@@ -1,0 +1,13 @@
+import test_tabs { css, open_tab }
+
+with test_tabs
+
+test "a hint names a true spacing, and says when the plate has it" {
+  tab = open_tab("/")
+  tab.click("Take a hint")
+  expect tab.texts(css(".hints li div > *")) == ["3 right", "not on your plate"]
+  tab.click("G5")
+  expect tab.texts(css(".hints li div > *")) == ["3 right", "on your plate"]
+  expect tab.is_disabled("Take a hint")
+  expect tab.is_visible("Every spacing in the emblem has been named.")
+}

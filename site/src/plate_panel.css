@@ -1,0 +1,12 @@
+.tools { display: grid; grid-template-columns: repeat(7, 1fr); align-items: center; height: 46px; }
+.tools button { width: 100%; min-width: 0; color: var(--ice); }
+.tools button:disabled { opacity: 0.3; }
+
+.coordinates { position: absolute; display: grid; place-items: center; color: var(--frost); font-size: 0.7rem; }
+.letters { inset: calc(100% + 7px) 0 auto; grid-template-columns: repeat(7, 1fr); }
+.numbers { inset: 0 auto 0 calc(100% + 10px); }
+
+.try { margin-top: 24px; border: 1px solid var(--brass); background: #e3c58314; color: var(--brass); }
+.try:hover:enabled { background: var(--brass); color: #1a1204; }
+
+.refusal { color: #ffb9a8; font-size: 0.82rem; line-height: 1.35; }

@@ -1,0 +1,89 @@
+// The player's side of the bench: the trial plate, its tools, and the button that tries it.
+import icons { Icon }
+import ./game
+import ./grid { Move, side }
+import ./lantern
+import ./trial_plate { TrialPlate }
+import ./verdict { Verdict }
+
+pub view PlatePanel() {
+  live punched = game.trial.holes.size
+
+  <section class="panel plate-panel" aria-label="Your plate">
+    <h3>"Your plate" <small>"{@punched} of {game.current.hole_count()} holes"</small></h3>
+    <Tools/>
+    <div class="mount">
+      <TrialPlate/>
+      <lantern.Blades/>
+      <Coordinates/>
+    </div>
+    <button class="try" disabled={@punched == 0 or game.current.is_open} on.click={game.try_gate()}>
+      <Icon name={icons.key_round}/>
+      if game.current.is_open { "The gate is open" } else { "Try it in the gate" }
+    </button>
+    <p class="refusal" role="status">
+      if game.last_verdict is some(verdict) { {explain(verdict)} }
+    </p>
+  </section>
+}
+
+fn explain(verdict: Verdict) -> Text {
+  match verdict {
+    :accepted => ""
+    :misplaced(at) =>
+      "Right shape! But the shutter in exposure {at + 1} shows that it’s shifted or half-turned."
+    :contradicted(at) => "It stays shut. Your light differs in exposure {at + 1}."
+    :wrong => "It stays shut, though no picture shows why yet. Take an exposure of something new."
+  }
+}
+
+view Tools() {
+  <div class="tools" role="group" aria-label="Plate tools">
+    <MoveTool label="Shift left" move={Move { right: -1 }}>
+      <Icon name={icons.arrow_left}/>
+    </MoveTool>
+    <MoveTool label="Shift up" move={Move { down: -1 }}><Icon name={icons.arrow_up}/></MoveTool>
+    <MoveTool label="Shift down" move={Move { down: 1 }}><Icon name={icons.arrow_down}/></MoveTool>
+    <MoveTool label="Shift right" move={Move { right: 1 }}>
+      <Icon name={icons.arrow_right}/>
+    </MoveTool>
+    <MoveTool label="Half turn" move={Move { is_turned: true }}>
+      <Icon name={icons.refresh_cw}/>
+    </MoveTool>
+    <Tool label="Undo" is_enabled={game.can_undo} on.use={game.undo()}>
+      <Icon name={icons.undo_2}/>
+    </Tool>
+    <Tool label="Clear the plate" is_enabled={game.can_edit_holes} on.use={game.clear()}>
+      <Icon name={icons.eraser}/>
+    </Tool>
+  </div>
+}
+
+view MoveTool(label: Str, move: Move, children: view()) {
+  live fits = game.current.trial.moved(move) is not none
+
+  <Tool label={label} is_enabled={game.can_edit_holes and @fits} on.use={game.move_all(move)}>
+    children()
+  </Tool>
+}
+
+view Tool(label: Str, is_enabled: Bool, on.use, children: view()) {
+  <button
+    class="ghost icon"
+    aria-label={label}
+    data-tip={label}
+    disabled={not is_enabled}
+    on.click={on.use()}
+  >
+    children()
+  </button>
+}
+
+view Coordinates() {
+  <div class="coordinates letters" aria-hidden="true">
+    for column in 0..side { <span>{grid.column_name(column)}</span> }
+  </div>
+  <div class="coordinates numbers" aria-hidden="true">
+    for row in 1..=side { <span>"{row}"</span> }
+  </div>
+}

@@ -1,0 +1,53 @@
+import test_tabs { css, open_tab }
+import ./player { drag, gate_face, punch, punched }
+
+with test_tabs
+
+test "the tools shift, turn and clear the plate, and Undo takes each step back" {
+  tab = open_tab("/")
+  expect tab.is_disabled("Undo")
+  for tool in ["Shift left", "Shift left", "Shift up"] { tab.click(tool) }
+  expect punched(tab) == ["A2", "B4"] and tab.is_disabled("Shift left")
+  tab.click("Half turn")
+  expect punched(tab) == ["F4", "G6"]
+  for tool in ["Shift down", "Clear the plate"] { tab.click(tool) }
+  expect punched(tab) == [] and tab.is_disabled("Try it in the gate")
+  tab.click("Undo")
+  expect punched(tab) == ["F5", "G7"]
+  tab.click("Undo")
+  expect punched(tab) == ["F4", "G6"]
+}
+
+test "a wrong plate is refused with a reason, which goes when the plate changes" {
+  tab = open_tab("/")
+  tab.click("Try it in the gate")
+  expect tab.has_text(css(".refusal"), "no picture shows why yet")
+  tab.click("Expose")
+  tab.click("Ruby")
+  tab.click("Try it in the gate")
+  expect tab.is_visible("It stays shut. Your light differs in exposure 1.")
+  expect tab.attribute("Jade", "aria-pressed") == "true"
+  tab.click("A1")
+  expect not tab.has_text(css(".plate-panel"), "shut")
+}
+
+test "a shifted answer opens the gate if the shutter hasn't been used" {
+  tab = open_tab("/")
+  tab.click("Expose")
+  punch(tab, "D5 F3")
+  tab.click("Try it in the gate")
+  expect tab.is_disabled("The gate is open")
+}
+
+test "the same answer is refused after a shutter test, until it's moved into place" {
+  tab = open_tab("/")
+  tab.click("Expose")
+  drag(tab, gate_face(), ["A4", "G7"])
+  tab.click("Expose")
+  punch(tab, "D5 F3")
+  tab.click("Try it in the gate")
+  expect tab.has_text(css(".refusal"), "the shutter in exposure 2 shows that it’s shifted")
+  tab.click("Shift down")
+  tab.click("Try it in the gate")
+  expect tab.is_disabled("The gate is open")
+}
