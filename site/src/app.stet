@@ -1,5 +1,6 @@
 import widgets/tooltips
 import ./album { Album }
+import ./brief { Brief }
 import ./gate_panel { GatePanel }
 import ./hint_panel { HintPanel }
 import ./lantern
@@ -10,6 +11,7 @@ view Page() {
   <div class="dark page" style.--beam={lantern.beam.css_color}>
     <h1>"Light Through the Ice Gate"</h1>
     <main>
+      <Brief/>
       <div class="bench">
         <GatePanel/>
         <EmblemWall/>

@@ -2,13 +2,15 @@
 import extra/undo { History }
 import ./grid { Cell, Move }
 import ./grip { Grip }
+import ./journey
 import ./lantern
 import ./light { Light }
 import ./plate { Plate }
 import ./round { Round }
-import ./verdict { Verdict }
+import ./shutter { Shutter }
+import ./verdict { Exposure, Verdict }
 
-pub var current = Round(Plate.drawn(". . . ..o..o"), trial: Plate.drawn(". . ..o . ...o"))
+pub live current = journey.current
 
 // The hole that's being pressed or dragged. Nothing is kept until it's let go.
 pub var held: Grip? = none
@@ -33,13 +35,30 @@ pub live last_verdict = if @last_try is some((tried, verdict)) and tried == @cur
   none
 }
 
-pub fn expose() { @current.expose(lantern.settings) }
+// At each gate, the lantern is set as it was for the last exposure there.
+task arrive {
+  restart on journey.here.id
 
-pub fn take_hint() { @current.take_hint() }
+  forget_edits()
+  lantern.set(@current.exposures.last() else Exposure { beam: lantern.beam, shutter: Shutter {} })
+}
+
+// Undo and a drag mustn't carry a plate over to another gate, or over another tab's work.
+pub fn forget_edits() {
+  @held = none
+  @history.clear()
+}
+
+pub fn expose() {
+  settings = lantern.settings
+  journey.change(round => round.expose(settings))
+}
+
+pub fn take_hint() { journey.change(round => round.take_hint()) }
 
 pub fn try_gate() {
   @held = none
-  verdict = @current.try_gate()
+  verdict = journey.change(round => round.try_gate())
   @last_try = (@current, verdict)
   if verdict is :misplaced(at) | :contradicted(at) { lantern.set(@current.exposures[at]) }
 }
@@ -48,13 +67,13 @@ fn set_trial(plate: Plate) {
   @held = none
   if @current.is_open or plate.is_same_as(@current.trial) { return }
   @history.record(@current.trial)
-  @current.set_trial(plate)
+  journey.change(round => round.set_trial(plate))
 }
 
 pub fn undo() {
   @held = none
   var plate = copy @current.trial
-  if @history.undo(edit plate) { @current.set_trial(plate) }
+  if @history.undo(edit plate) { journey.change(round => round.set_trial(plate)) }
 }
 
 pub fn clear() { set_trial(Plate()) }

@@ -1,9 +1,12 @@
 // A plate of pinholes. The hidden emblem is one, and so is the player's trial plate.
+import json { Json }
 import ./grid { Cell, Move, side }
 
 pub type Plate { pub readonly holes: List<Cell> }
   // A cell is either a hole or it isn't, so no cell is punched twice.
   claim @holes.all_distinct(hole => hole)
+
+pub Plate is Json
 
 pub fn Plate.new(cells: [Cell] = []) -> Plate {
   claim every cell: Cell { result.has(cell) == cells.has(cell) }

@@ -1,5 +1,6 @@
 // One player's work on one gate. The emblem is private to this file, so the rest of the page learns
 // about it only through what the player has paid for.
+import json { Json }
 import ./hint
 import ./light { Light }
 import ./plate { Plate }
@@ -19,6 +20,8 @@ pub type Round {
   claim @exposures.all_distinct(exposure => exposure) and @hints.all_distinct(named => named)
   // A gate only stands open for an answer that it accepts.
   claim if @is_open { judge(@trial, @emblem, @exposures) == :accepted }
+
+pub Round is Json
 
 pub fn Round.new(emblem: Plate, trial: Plate = Plate()) -> Round { Round { emblem, trial } }
 

@@ -1,0 +1,23 @@
+// The heading above the bench: which gate this is, what it teaches, and the score so far.
+import ./gate
+import ./journey
+
+pub view Brief() {
+  <header class="brief">
+    <div>
+      <h2>{journey.here.title}</h2>
+      <p>{journey.here.lesson}</p>
+    </div>
+    <dl>
+      <div><dt>"Exposures"</dt><dd>"{journey.current.exposures.size}"</dd></div>
+      <div><dt>"Hints"</dt><dd>"{journey.current.hints.size}"</dd></div>
+      <div><dt>"Par"</dt><dd>"{gate.par(journey.current.hole_count())}"</dd></div>
+    </dl>
+  </header>
+}
+
+pub view Stars(count: Int) {
+  <span class="stars" role="img" aria-label="{count} of 3 stars">
+    for star in 1..=3 { <span class.earned={star <= count}>"★"</span> }
+  </span>
+}

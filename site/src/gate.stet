@@ -1,0 +1,92 @@
+// The gates that there are to open, and how an opening is scored.
+import ./plate { Plate }
+import ./round { Round }
+
+pub type Gate {
+  // Names the gate in what's saved.
+  pub readonly key id: Text,
+  pub readonly title: Text,
+  pub readonly lesson: Text,
+  pub readonly emblem_name: Text,
+  emblem: Plate,
+  first_trial: Plate = Plate(),
+}
+
+pub fn Gate.new_round(self) -> Round { Round(@emblem, trial: @first_trial) }
+
+// The citadel's own gates, from the outermost to the innermost.
+pub const citadel: List<Gate> = [
+  Gate {
+    id: "1",
+    title: "The Outer Gate",
+    lesson: "Two pinholes are hidden in the ice. Press Expose, then drag a hole on your plate until both walls look the same. Holes that are farther apart make finer stripes.",
+    emblem_name: "The Twins",
+    emblem: Plate.drawn(". . . ..o..o"),
+    first_trial: Plate.drawn(". . ..o . ...o"),
+  },
+  Gate {
+    id: "2",
+    title: "The Leaning Gate",
+    lesson: "Count the dark stripes that each arm of the ruler crosses. The level arm says how many columns apart two holes are, and the upright arm how many rows.",
+    emblem_name: "The Falling Star",
+    emblem: Plate.drawn(". ....o . . . ..o"),
+  },
+  Gate {
+    id: "3",
+    title: "The Archers’ Gate",
+    lesson: "Every pair of holes makes its own set of stripes, and stars appear where they cross. Find one pair, then drag a third hole about and watch the gauge.",
+    emblem_name: "The Arrowhead",
+    emblem: Plate.drawn(". ...o . . .o...o"),
+  },
+  Gate {
+    id: "4",
+    title: "The Windward Gate",
+    lesson: "Too many stars to read? Drag over the ice to close the shutter on part of the emblem. Fewer holes cast a simpler picture.",
+    emblem_name: "The Kite",
+    emblem: Plate.drawn("...o . .o...o . . . ...o"),
+  },
+  Gate {
+    id: "5",
+    title: "The Queen’s Gate",
+    lesson: "An open shutter can’t tell a plate from one that’s shifted or half-turned, so the gate takes either. Once a shutter test has told them apart, it won’t.",
+    emblem_name: "The Queen’s Chair",
+    emblem: Plate.drawn(". o ......o ...o .o ....o"),
+  },
+  Gate {
+    id: "6",
+    title: "The Harvest Gate",
+    lesson: "Let your shutter windows overlap. A hole that’s lit in two pictures ties their pieces together.",
+    emblem_name: "The Plough",
+    emblem: Plate.drawn(". o.o ...o ....o.o . ....o.o"),
+  },
+  Gate {
+    id: "7",
+    title: "The Warden’s Gate",
+    lesson: "Ruby’s long waves spread the finest stripes wide enough to count. Sapphire’s short ones show more of the pattern. Try each on your own plate first, for free.",
+    emblem_name: "The Key",
+    emblem: Plate.drawn("..o .o.o ..o . ..o.o . ..o.o"),
+  },
+  Gate {
+    id: "8",
+    title: "The Throne Gate",
+    lesson: "If the light looks the same in a mirror, the emblem may too. Then half of it gives you the rest.",
+    emblem_name: "The Crown",
+    emblem: Plate.drawn("...o o.....o . ..o.o o.....o .o.o.o"),
+  },
+  Gate {
+    id: "9",
+    title: "The Heart of the Ice",
+    lesson: "This is the citadel’s own emblem, and nobody living has seen it. Choose each exposure with care.",
+    emblem_name: "The First Snowflake",
+    emblem: Plate.drawn("...o .o...o ...o o.ooo.o ...o .o...o ...o"),
+  },
+]
+
+// What a careful player might spend, which is about two exposures for every five holes.
+pub fn par(holes: Size) -> Int { max(1, (2 * holes + 2) / 5) }
+
+pub fn stars(round: Round) -> Int {
+  if not round.is_open { return 0 }
+  over_par = round.cost() - par(round.hole_count())
+  if over_par <= 0 { 3 } else if over_par <= 2 { 2 } else { 1 }
+}

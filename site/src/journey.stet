@@ -1,0 +1,28 @@
+// Which gate the player is at, and their work on every gate, which is kept in the browser.
+import json { Json }
+import router
+import storage
+import ./game
+import ./gate { Gate, citadel }
+import ./round { Round }
+
+data Progress { rounds: Map<Text, Round> = Map() }
+Progress is Json
+
+live progress = storage.slot("progress", Progress {}, on.outside_change: game.forget_edits())
+
+// An address that names no gate shows the first one that was still shut when the page opened.
+var home = next_shut_gate() else citadel[0]
+
+pub live here = citadel.first_where(gate => gate.id == router.query("gate")) else @home
+pub live current = round_at(@here)
+
+pub fn round_at(gate: Gate) -> Round { @progress.value.rounds.get(gate.id) else gate.new_round() }
+
+pub fn next_shut_gate() -> Gate? { citadel.first_where(gate => not round_at(gate).is_open) }
+
+// Makes a change to the round at this gate, and saves it.
+pub fn change<R: Owned>(make_change: pure fn(edit Round) -> R) -> R {
+  gate = @here
+  @progress.change(it => make_change(edit it.rounds.get_or_insert(gate.id, gate.new_round())))
+}

@@ -1,0 +1,57 @@
+import test_tabs { css, open_blank_tab, open_tab }
+import ./player { drag, gate_face, punch, punched }
+
+with test_tabs
+
+test "a reload keeps the plate, and gives back no exposure or hint" {
+  tab = open_tab("/?gate=4")
+  tab.click("Expose")
+  tab.click("Ruby")
+  drag(tab, gate_face(), ["A1", "D7"])
+  tab.click("Expose")
+  tab.click("Take a hint")
+  punch(tab, "B2 F6")
+  tab.reload()
+  expect tab.texts(css(".brief dd")) == ["2", "1", "2"]
+  expect punched(tab) == ["B2", "F6"] and tab.is_visible("2 of 4 holes")
+  expect tab.is_visible("Uncovered: A1–D7") and tab.is_disabled("On the wall")
+}
+
+test "the page opens at the first gate that's still shut" {
+  tab = open_tab("/")
+  punch(tab, "D5 F3")
+  tab.click("Try it in the gate")
+  expect tab.texts(css(".brief h2")) == ["The Outer Gate"]
+  tab.visit(each("/", "/?gate=12"))
+  expect tab.texts(css(".brief h2")) == ["The Leaning Gate"]
+}
+
+test "two tabs at one gate share its exposures, and Undo leaves the other's work alone" {
+  (first, second) = (open_tab("/?gate=3"), open_tab("/?gate=3"))
+  first.click("A1")
+  second.click("B2")
+  second.click("Expose")
+  first.click("Ruby")
+  first.click("Expose")
+  expect punched(first) == ["A1", "B2"] and first.is_disabled("Undo")
+  expect second.texts(css(".brief dd")) == ["2", "0", "1"]
+}
+
+test "a saved hint that isn't true is never shown" {
+  tab = open_tab("/")
+  tab.click("Take a hint")
+  saved = tab.stored(:local, "progress") else panic("the hint wasn't saved")
+  expect saved.contains(`"right":3`) and tab.count(css(".hints li")) == 1
+  tab.store(:local, "progress", saved.replace(`"right":3`, `"right":2`))
+  tab.reload()
+  expect tab.count(css(".hints li")) == 0
+}
+
+test "the game goes on when nothing can be saved" {
+  tab = open_blank_tab()
+  tab.set_storage_full(true)
+  tab.visit("/")
+  tab.click("Expose")
+  punch(tab, "D5 F3")
+  expect punched(tab) == ["C3", "F3"] and tab.texts(css(".brief dd")) == ["1", "0", "1"]
+}
