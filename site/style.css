@@ -21,6 +21,9 @@ body { background: var(--night); }
   min-height: 100dvh;
 }
 
+h1, h2, h3, p { margin: 0; }
+h2, h3 { font-family: var(--font-heading); font-weight: 400; }
+
 main { max-width: 1480px; margin: 0 auto; padding: 0 24px 32px; }
 
 .picture { display: block; width: 100%; height: auto; }
@@ -43,8 +46,7 @@ main { max-width: 1480px; margin: 0 auto; padding: 0 24px 32px; }
   justify-content: space-between;
   align-items: baseline;
   color: var(--ice);
-  font-size: 1.05rem;
-  font-weight: 400;
+  font-size: 1.15rem;
 }
 
 .panel h3 small { color: var(--frost); font: 0.78rem var(--font-sans); }
@@ -59,5 +61,5 @@ main { max-width: 1480px; margin: 0 auto; padding: 0 24px 32px; }
 /* Holds a plate, with the shutter and anything else that lies over it. */
 .mount { position: relative; container-type: inline-size; }
 
-.notebook { display: grid; grid-template-columns: 1fr minmax(0, 380px); gap: 20px 32px; margin: 16px 24px 0; }
+.notebook { display: grid; grid-template-columns: 1fr minmax(0, 420px); gap: 20px 32px; margin: 16px 24px 0; }
 .placeholder { color: var(--frost); font-size: 0.84rem; }

@@ -5,11 +5,12 @@ import ./gate_panel { GatePanel }
 import ./hint_panel { HintPanel }
 import ./lantern
 import ./plate_panel { PlatePanel }
+import ./skyline { Skyline }
 import ./walls { Comparison, EmblemWall, TrialWall }
 
 view Page() {
   <div class="dark page" style.--beam={lantern.beam.css_color}>
-    <h1>"Light Through the Ice Gate"</h1>
+    <Skyline/>
     <main>
       <Brief/>
       <div class="bench">

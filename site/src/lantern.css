@@ -26,6 +26,7 @@
 
 /* A thumb is half a cell wide, which lines its outer side up with the edge of its blade. */
 .blade-slider {
+  --primary: var(--brass);
   --thumb-width: calc(100cqw / 14);
   position: absolute;
   width: 100cqw;

@@ -1,0 +1,53 @@
+// The top of the page: the title, and the citadel, whose towers lead to their gates.
+import browser
+import ./brief { Stars }
+import ./gate { citadel }
+import ./journey
+import ./sky
+import ./towers
+
+pub view Skyline() {
+  <header class="skyline">
+    <canvas
+      class="sky"
+      width="3840"
+      height="400"
+      aria-hidden="true"
+      on.mount={sky.paint(element)}
+    ></canvas>
+    <div class="foreground">
+      <div class="title">
+        <h1>"Light Through " <em>"the Ice Gate"</em></h1>
+        <p>"Read a hidden pattern of pinholes from the light that it casts."</p>
+      </div>
+      <Citadel/>
+    </div>
+  </header>
+}
+
+view Citadel() {
+  var canvas: HTMLCanvasElement? = none
+  live stars = citadel.map(tower => gate.stars(journey.round_at(tower)))
+
+  task paint {
+    restart on @canvas, @stars
+
+    towers.paint(@canvas else return, @stars.map(count => count > 0))
+  }
+
+  <nav class="citadel" aria-label="Gates">
+    <canvas width="1260" height="360" aria-hidden="true" on.mount={@canvas = element}></canvas>
+    for i, tower in citadel {
+      <a
+        href="?gate={tower.id}"
+        class.open={@stars[i] > 0}
+        aria-label="Gate {tower.id}, {@stars[i].with_noun("star", "stars")}"
+        aria-current={if tower.id == journey.here.id { some("page") } else { none }}
+        data-tip={tower.title}
+      >
+        <b>{tower.id}</b>
+        <Stars count={@stars[i]}/>
+      </a>
+    }
+  </nav>
+}
