@@ -28,6 +28,10 @@ main { max-width: 1480px; margin: 0 auto; padding: 0 24px 32px; }
 
 .picture { display: block; width: 100%; height: auto; }
 
+.figure circle { filter: drop-shadow(0 0 0.2px #9fdcff); }
+
+dialog::backdrop { background: #02040bcc; backdrop-filter: blur(3px); }
+
 /* The bench reads like the light's own path, from each plate in to the wall in the middle. */
 .bench {
   --throw: 32px;

@@ -1,11 +1,13 @@
 import widgets/tooltips
 import ./album { Album }
 import ./brief { Brief }
+import ./game
 import ./gate_panel { GatePanel }
 import ./hint_panel { HintPanel }
 import ./lantern
 import ./plate_panel { PlatePanel }
 import ./skyline { Skyline }
+import ./victory { Victory }
 import ./walls { Comparison, EmblemWall, TrialWall }
 
 view Page() {
@@ -22,6 +24,9 @@ view Page() {
       </div>
       <div class="notebook"><Album/><HintPanel/></div>
     </main>
+    if game.is_celebrating and game.current.revealed_emblem() is some(emblem) {
+      <Victory round={game.current} emblem={emblem}/>
+    }
     <tooltips.Tooltips/>
   </div>
 }

@@ -25,6 +25,33 @@ pub fn develop(light: Light, beam: Beam, size: Size) -> List<u8> {
   bytes
 }
 
+// Moonlight is every wavelength at once, and each spreads by its own amount.
+const spectrum: List<(F64, Tint)> = [
+  (420.0, Tint { red: 0.3, green: 0.0, blue: 1.1 }),
+  (460.0, Tint { red: 0.0, green: 0.2, blue: 1.5 }),
+  (500.0, Tint { red: 0.0, green: 0.8, blue: 0.3 }),
+  (540.0, Tint { red: 0.0, green: 1.0, blue: 0.0 }),
+  (600.0, Tint { red: 0.9, green: 0.25, blue: 0.0 }),
+  (650.0, Tint { red: 1.1, green: 0.0, blue: 0.0 }),
+]
+
+pub fn develop_moonlight(light: Light, size: Size) -> List<u8> {
+  layers = spectrum.map(((nanometers, _)) => levels(light, nanometers, size))
+  var bytes = List<u8>()
+  for at in 0..size * size {
+    var red = 0.0, green = 0.0, blue = 0.0
+    for i, (_, tint) in spectrum {
+      red += layers[i][at] * tint.red
+      green += layers[i][at] * tint.green
+      blue += layers[i][at] * tint.blue
+    }
+
+    put_pixel(edit bytes, red, green, blue)
+  }
+
+  bytes
+}
+
 // More holes make the stars far brighter, so the film is exposed for less time. That depends only
 // on the light, so equal lights always give equal pictures.
 fn levels(light: Light, nanometers: F64, size: Size) -> List<F64> {

@@ -35,11 +35,14 @@ pub live last_verdict = if @last_try is some((tried, verdict)) and tried == @cur
   none
 }
 
+pub var is_celebrating = false
+
 // At each gate, the lantern is set as it was for the last exposure there.
 task arrive {
   restart on journey.here.id
 
   forget_edits()
+  @is_celebrating = false
   lantern.set(@current.exposures.last() else Exposure { beam: lantern.beam, shutter: Shutter {} })
 }
 
@@ -60,8 +63,11 @@ pub fn try_gate() {
   @held = none
   verdict = journey.change(round => round.try_gate())
   @last_try = (@current, verdict)
+  @is_celebrating = verdict == :accepted
   if verdict is :misplaced(at) | :contradicted(at) { lantern.set(@current.exposures[at]) }
 }
+
+pub fn stop_celebrating() { @is_celebrating = false }
 
 fn set_trial(plate: Plate) {
   @held = none

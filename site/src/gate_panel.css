@@ -8,6 +8,8 @@
   touch-action: none;
 }
 
+.mount :global(.figure) { position: absolute; inset: 0; width: 100%; height: 100%; background: #05091466; pointer-events: none; }
+
 .shutter-state {
   display: flex;
   justify-content: space-between;

@@ -1,6 +1,7 @@
 // The gate's side of the bench, where an exposure is set up and taken.
 import browser
 import icons { Icon }
+import ./figure { Figure }
 import ./frost
 import ./game
 import ./grid { Cell }
@@ -14,6 +15,9 @@ pub view GatePanel() {
     <lantern.BeamChoice/>
     <div class="mount">
       <GateFace/>
+      if game.current.revealed_emblem() is some(emblem) {
+        <Figure plate={emblem} label="The emblem"/>
+      }
       <lantern.Blades/>
       <lantern.BladeSliders/>
     </div>

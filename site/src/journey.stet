@@ -12,14 +12,17 @@ Progress is Json
 live progress = storage.slot("progress", Progress {}, on.outside_change: game.forget_edits())
 
 // An address that names no gate shows the first one that was still shut when the page opened.
-var home = next_shut_gate() else citadel[0]
+var home = shut_gates().first() else citadel[0]
 
 pub live here = citadel.first_where(gate => gate.id == router.query("gate")) else @home
 pub live current = round_at(@here)
 
 pub fn round_at(gate: Gate) -> Round { @progress.value.rounds.get(gate.id) else gate.new_round() }
 
-pub fn next_shut_gate() -> Gate? { citadel.first_where(gate => not round_at(gate).is_open) }
+fn shut_gates() -> List<Gate> { citadel.filter(gate => not round_at(gate).is_open) }
+
+// The next gate inward that's still shut, or else the first that was skipped.
+pub live next_gate = shut_gates().first_where(gate => gate.id > @here.id) else shut_gates().first()
 
 // Makes a change to the round at this gate, and saves it.
 pub fn change<R: Owned>(make_change: pure fn(edit Round) -> R) -> R {

@@ -11,12 +11,7 @@ pub view Picture(light: Light, beam: Beam, size: Size, label: Str) {
   task paint {
     restart on @canvas, light, beam
 
-    pen = @canvas?.get_context("2d") else return
-    pen.put_image_data(
-      ImageData(Uint8ClampedArray(film.develop(light, beam, size)), size, size),
-      0,
-      0,
-    )
+    show(@canvas else return, film.develop(light, beam, size))
   }
 
   <canvas
@@ -27,4 +22,10 @@ pub view Picture(light: Light, beam: Beam, size: Size, label: Str) {
     aria-label={label}
     on.mount={@canvas = element}
   ></canvas>
+}
+
+// Fills the canvas with these pixels.
+pub fn show(canvas: HTMLCanvasElement, pixels: [u8]) {
+  pen = canvas.get_context("2d") else return
+  pen.put_image_data(ImageData(Uint8ClampedArray(pixels), canvas.width, canvas.height), 0, 0)
 }

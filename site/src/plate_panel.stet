@@ -17,9 +17,9 @@ pub view PlatePanel() {
       <lantern.Blades/>
       <Coordinates/>
     </div>
-    <button class="try" disabled={@punched == 0 or game.current.is_open} on.click={game.try_gate()}>
+    <button class="try" disabled={@punched == 0} on.click={game.try_gate()}>
       <Icon name={icons.key_round}/>
-      if game.current.is_open { "The gate is open" } else { "Try it in the gate" }
+      if game.current.is_open { "See the emblem" } else { "Try it in the gate" }
     </button>
     <p class="refusal" role="status">
       if game.last_verdict is some(verdict) { {explain(verdict)} }

@@ -1,4 +1,4 @@
-import test_tabs { css, open_tab }
+import test_tabs { css, open_tab, role }
 import ./player { drag, gate_face, punch, punched }
 
 with test_tabs
@@ -36,7 +36,7 @@ test "a shifted answer opens the gate if the shutter hasn't been used" {
   tab.click("Expose")
   punch(tab, "D5 F3")
   tab.click("Try it in the gate")
-  expect tab.is_disabled("The gate is open")
+  expect tab.is_visible(role(:dialog, "The gate opens"))
 }
 
 test "the same answer is refused after a shutter test, until it's moved into place" {
@@ -49,5 +49,5 @@ test "the same answer is refused after a shutter test, until it's moved into pla
   expect tab.has_text(css(".refusal"), "the shutter in exposure 2 shows that it’s shifted")
   tab.click("Shift down")
   tab.click("Try it in the gate")
-  expect tab.is_disabled("The gate is open")
+  expect tab.is_visible(role(:dialog, "The gate opens"))
 }

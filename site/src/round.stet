@@ -42,12 +42,13 @@ pub fn Round.expose(edit self, exposure: Exposure) {
   if not @is_open and not @exposures.has(exposure) { @exposures.push(exposure) }
 }
 
-// The emblem's light in that exposure, or none if it hasn't been taken.
+// The emblem's light in that exposure, or none if it hasn't been taken. Once the gate is open,
+// every picture is free.
 pub fn Round.emblem_light(self, exposure: Exposure) -> Light? {
-  claim (result is none) == not @exposures.has(exposure)
+  claim (result is none) == (not @is_open and not @exposures.has(exposure))
   claim if result is some(light) { light == Light.through(@emblem, exposure.shutter) }
 
-  if not @exposures.has(exposure) { return none }
+  if not @is_open and not @exposures.has(exposure) { return none }
   Light.through(@emblem, exposure.shutter)
 }
 

@@ -32,7 +32,7 @@
 }
 
 @media (hover: hover) {
-  .cell:hover::after { scale: 1; }
+  .cell:enabled:hover::after { scale: 1; }
 }
 
 .cell[aria-pressed="true"] { cursor: grab; }
@@ -43,5 +43,6 @@
   scale: 1;
 }
 
+.cell:disabled { opacity: 1; cursor: default; }
 .cell.held::after { scale: 1.25; }
 .cell:focus-visible { z-index: 1; outline: 2px solid var(--ice); outline-offset: -1px; }

@@ -39,6 +39,7 @@ pub view TrialPlate() {
         class="plain cell"
         class.held={game.held?.at == cell}
         aria-label={cell.name()}
+        disabled={game.current.is_open}
         aria-pressed={game.trial.has(cell)}
         tabindex={if cell == @cursor { 0 } else { -1 }}
         on.focus={@cursor = cell}

@@ -1,0 +1,59 @@
+import test_tabs { css, open_tab, role }
+import ./player { color_in, emblem_wall, punch, punched }
+
+with test_tabs
+
+test "an opened gate shows its emblem and what it cost, and leads on to the next" {
+  tab = open_tab("/?gate=3")
+  for button in ["Expose", "Ruby", "Expose", "Take a hint"] { tab.click(button) }
+  expect tab.count(css(".figure")) == 0
+  punch(tab, "A1 E1 C4")
+  tab.click("Try it in the gate")
+  expect tab.texts(css(".victory h2")) == ["The Arrowhead"]
+  expect tab.texts(css(".victory p")) == [
+    "It took 2 exposures and 1 hint. Par is 1.",
+    "Yours is shifted or half-turned, but no picture told them apart.",
+  ]
+  expect tab.attribute(css(".victory .stars"), "aria-label") == "2 of 3 stars"
+  expect tab.attribute(css(".victory .figure"), "aria-label") == "The emblem: D2, B5, F5"
+
+  // Every color is brightest in the middle, so moonlight is white there.
+  middle = color_in(tab, css(".victory canvas"), 0.5, 0.5)
+  expect middle.r > 240 and middle.g > 240 and middle.b > 240
+
+  tab.click("On to The Windward Gate")
+  expect tab.texts(css(".brief h2")) == ["The Windward Gate"] and tab.count(role(:dialog)) == 0
+}
+
+test "once a gate is open its light is free, and its score stays as it was" {
+  tab = open_tab("/")
+  tab.click("Expose")
+  punch(tab, "C3 D5 C4 F4")
+  tab.click("Try it in the gate")
+  expect tab.texts(css(".victory p")) == ["It took 1 exposure. Par is 1."]
+  tab.click("Stay and play with the light")
+  tab.click("Sapphire")
+  expect tab.is_visible(emblem_wall()) and tab.texts(css(".brief dd")) == ["1", "0", "1"]
+  expect tab.is_disabled("A1") and tab.is_disabled("Undo") and tab.is_disabled("Take a hint")
+  tab.click("See the emblem")
+  expect tab.is_visible("The Twins") and punched(tab) == ["C4", "F4"]
+}
+
+test "the whole citadel can be opened" {
+  set_time_limit(2m)
+  tab = open_tab("/")
+  answers = [
+    "D5 F3", "E2 C6", "D2 B5 F5", "D1 B3 F3 D7", "A2 G3 D4 B5 E6", "A2 C2 D3 E4 G4 E6 G6",
+    "C1 B2 D2 C3 C5 E5 C7 E7", "D1 A2 G2 C4 E4 A5 G5 B6 D6 F6",
+    "D1 B2 F2 D3 A4 C4 D4 E4 G4 D5 B6 F6 D7",
+  ]
+  tab.click("Take a hint")
+  tab.click("Expose")
+  for i, answer in answers {
+    if i > 0 { tab.click(css(".victory a")) }
+    punch(tab, answer)
+    tab.click("Try it in the gate")
+  }
+
+  expect tab.is_visible("The whole citadel is alight, with 26 of its 27 stars.")
+}
