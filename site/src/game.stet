@@ -1,7 +1,6 @@
 // The state of the game, and everything that the player can do to it.
 import extra/undo { History }
-import ./grid { Cell, Move }
-import ./grip { Grip }
+import ./grid { Move }
 import ./journey
 import ./lantern
 import ./light { Light }
@@ -12,10 +11,10 @@ import ./verdict { Exposure, Verdict }
 
 pub live current = journey.current
 
-// The hole that's being pressed or dragged. Nothing is kept until it's let go.
-pub var held: Grip? = none
+// The plate as it looks while a hole is being dragged. Nothing is kept until that's let go.
+var dragged: Plate? = none
 
-pub live trial = @held?.while_held() else @current.trial
+pub live trial = @dragged else @current.trial
 
 pub live trial_light = Light.through(@trial, lantern.shutter)
 
@@ -46,11 +45,8 @@ task arrive {
   lantern.set(@current.exposures.last() else Exposure { beam: lantern.beam, shutter: Shutter {} })
 }
 
-// Undo and a drag mustn't carry a plate over to another gate, or over another tab's work.
-pub fn forget_edits() {
-  @held = none
-  @history.clear()
-}
+// Undo mustn't carry a plate over to another gate, or over another tab's work.
+pub fn forget_edits() { @history.clear() }
 
 pub fn expose() {
   settings = lantern.settings
@@ -60,7 +56,6 @@ pub fn expose() {
 pub fn take_hint() { journey.change(round => round.take_hint()) }
 
 pub fn try_gate() {
-  @held = none
   verdict = journey.change(round => round.try_gate())
   @last_try = (@current, verdict)
   @is_celebrating = verdict == :accepted
@@ -69,15 +64,15 @@ pub fn try_gate() {
 
 pub fn stop_celebrating() { @is_celebrating = false }
 
-fn set_trial(plate: Plate) {
-  @held = none
+pub fn preview(plate: Plate?) { @dragged = plate }
+
+pub fn set_trial(plate: Plate) {
   if @current.is_open or plate.is_same_as(@current.trial) { return }
   @history.record(@current.trial)
   journey.change(round => round.set_trial(plate))
 }
 
 pub fn undo() {
-  @held = none
   var plate = copy @current.trial
   if @history.undo(edit plate) { journey.change(round => round.set_trial(plate)) }
 }
@@ -85,23 +80,3 @@ pub fn undo() {
 pub fn clear() { set_trial(Plate()) }
 
 pub fn move_all(move: Move) { set_trial(@current.trial.moved(move) else return) }
-
-pub fn toggle(cell: Cell) {
-  var plate = copy @current.trial
-  plate.toggle(cell)
-  set_trial(plate)
-}
-
-pub fn press(cell: Cell) {
-  if not @current.is_open { @held = Grip(@current.trial, cell) }
-}
-
-pub fn drag_to(cell: Cell) {
-  if edit @held is some(held) { held.drag_to(cell) }
-}
-
-pub fn release() {
-  if @held is some(held) { set_trial(held.when_released()) }
-}
-
-pub fn cancel_press() { @held = none }

@@ -6,8 +6,8 @@ import ./frost
 import ./game
 import ./grid { Cell }
 import ./lantern
+import ./plate_editor { cell_under }
 import ./shutter { Shutter }
-import ./trial_plate { cell_under }
 
 pub view GatePanel() {
   <section class="panel gate-panel" aria-label="The gate">

@@ -12,10 +12,9 @@ pub fn Grip.new(plate: Plate, cell: Cell) -> Grip {
 }
 
 // The hole waits where it is while the pointer passes over another one.
-pub fn Grip.drag_to(edit self, cell: Cell) {
-  if cell == @at or @others.has(cell) { return }
-  @at = cell
-  @fills_in = false
+pub fn Grip.dragged_to(self, cell: Cell) -> Grip {
+  if cell == @at or @others.has(cell) { return self }
+  Grip { ..self, at: cell, fills_in: false }
 }
 
 pub fn Grip.while_held(self) -> Plate { Plate(@others.holes + [@at]) }
@@ -31,7 +30,7 @@ test "a drag never loses a hole or disturbs the others" (
 ) {
   plate = Plate(cells + [from])
   var grip = Grip(plate, from)
-  for cell in path { grip.drag_to(cell) }
+  for cell in path { grip = grip.dragged_to(cell) }
   expect grip.while_held().holes.size == plate.holes.size
   expect plate.holes.all(hole => hole == from or grip.when_released().has(hole))
 }

@@ -26,7 +26,6 @@
 
 /* A thumb is half a cell wide, which lines its outer side up with the edge of its blade. */
 .blade-slider {
-  --primary: var(--brass);
   --thumb-width: calc(100cqw / 14);
   position: absolute;
   width: 100cqw;
@@ -46,6 +45,7 @@
   margin-top: -7px;
   border: 0;
   border-radius: 3px;
+  box-shadow: none;
   background: var(--brass);
 }
 
@@ -54,6 +54,7 @@
   height: 18px;
   border: 0;
   border-radius: 3px;
+  box-shadow: none;
   background: var(--brass);
 }
 

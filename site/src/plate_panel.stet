@@ -2,8 +2,9 @@
 import icons { Icon }
 import ./game
 import ./grid { Move, side }
+import ./journey
 import ./lantern
-import ./trial_plate { TrialPlate }
+import ./plate_editor { PlateEditor }
 import ./verdict { Verdict }
 
 pub view PlatePanel() {
@@ -13,7 +14,15 @@ pub view PlatePanel() {
     <h3>"Your plate" <small>"{@punched} of {game.current.hole_count()} holes"</small></h3>
     <Tools/>
     <div class="mount">
-      <TrialPlate/>
+      <PlateEditor
+        key={journey.here.id}
+        id="trial"
+        label="Trial plate"
+        plate={game.current.trial}
+        is_locked={game.current.is_open}
+        on.preview={game.preview(value)}
+        on.change={game.set_trial(value)}
+      />
       <lantern.Blades/>
       <Coordinates/>
     </div>

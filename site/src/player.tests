@@ -26,7 +26,7 @@ pub fn drag(tab: BrowserTab, target: Str, path: [Str]) {
 }
 
 pub fn gate_face() -> Text { css(".gate-face") }
-pub fn plate() -> Text { css(".plate") }
+pub fn plate() -> Text { css("#trial") }
 pub fn emblem_wall() -> Text { css(".emblem-wall canvas") }
 pub fn trial_wall() -> Text { css(".trial-wall canvas") }
 

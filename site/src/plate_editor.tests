@@ -1,5 +1,5 @@
-import test_tabs { open_blank_tab, open_tab }
-import ./player { drag, middle_of, plate, punched }
+import test_tabs { css, open_blank_tab, open_tab }
+import ./player { drag, middle_of, plate, point_at_cell, punched }
 
 with test_tabs
 
@@ -40,4 +40,19 @@ test "the keyboard moves over the plate, stops at its edge and punches" {
   tab.focus("B1")
   for key in ["left", "left", "down", "space"] { tab.press(key) }
   expect tab.is_focused("A2") and punched(tab) == ["A2", "C3", "D5"]
+}
+
+test "the light follows a hole while it's held, and a drag ends if the gate changes under it" {
+  tab = open_tab("/?gate=2")
+  tab.click("Gate 1, 0 stars")
+  tab.click("Expose")
+  point_at_cell(tab, plate(), "D5")
+  tab.pointer_down()
+  point_at_cell(tab, plate(), "F3")
+  expect tab.texts(css(".comparison strong")) == ["100% alike."]
+  tab.back()
+  tab.pointer_up()
+  expect punched(tab) == [] and tab.texts(css(".light-meter")) == ["0 holes lit"]
+  tab.forward()
+  expect punched(tab) == ["C3", "D5"]
 }
