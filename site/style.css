@@ -30,6 +30,7 @@ main { max-width: 1480px; margin: 0 auto; padding: 0 24px 32px; }
 
 .figure circle { filter: drop-shadow(0 0 0.2px #9fdcff); }
 
+dialog h2 { margin-bottom: 6px; font-size: 1.6rem; }
 dialog::backdrop { background: #02040bcc; backdrop-filter: blur(3px); }
 
 /* The bench reads like the light's own path, from each plate in to the wall in the middle. */

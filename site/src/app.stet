@@ -1,3 +1,4 @@
+import widgets/toasts
 import widgets/tooltips
 import ./album { Album }
 import ./brief { Brief }
@@ -27,6 +28,7 @@ view Page() {
     if game.is_celebrating and game.current.revealed_emblem() is some(emblem) {
       <Victory round={game.current} emblem={emblem}/>
     }
+    <toasts.ToastList/>
     <tooltips.Tooltips/>
   </div>
 }

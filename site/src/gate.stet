@@ -1,9 +1,10 @@
 // The gates that there are to open, and how an opening is scored.
 import ./plate { Plate }
 import ./round { Round }
+import ./seal
 
 pub type Gate {
-  // Names the gate in what's saved.
+  // Names the gate in its address, and in what's saved.
   pub readonly key id: Text,
   pub readonly title: Text,
   pub readonly lesson: Text,
@@ -13,6 +14,19 @@ pub type Gate {
 }
 
 pub fn Gate.new_round(self) -> Round { Round(@emblem, trial: @first_trial) }
+
+// An id is a citadel gate's number, or else the seal of a wild gate's emblem.
+pub fn Gate.named(id: Str) -> Gate? {
+  citadel.first_where(gate => gate.id == id) else Gate {
+    id,
+    title: "A Wild Gate",
+    lesson: "Chance or a friend punched this emblem. To see who can open it in fewer exposures, send someone this page’s address.",
+    emblem_name: "A Nameless Emblem",
+    emblem: try seal.read(id),
+  }
+}
+
+pub fn Gate.is_wild(self) -> Bool { not citadel.has(self) }
 
 // The citadel's own gates, from the outermost to the innermost.
 pub const citadel: List<Gate> = [

@@ -1,10 +1,15 @@
 // Which gate the player is at, and their work on every gate, which is kept in the browser.
 import json { Json }
+import random
 import router
 import storage
+import widgets/toasts
 import ./game
 import ./gate { Gate, citadel }
+import ./grid
+import ./plate { Plate }
 import ./round { Round }
+import ./seal
 
 data Progress { rounds: Map<Text, Round> = Map() }
 Progress is Json
@@ -14,8 +19,22 @@ live progress = storage.slot("progress", Progress {}, on.outside_change: game.fo
 // An address that names no gate shows the first one that was still shut when the page opened.
 var home = shut_gates().first() else citadel[0]
 
-pub live here = citadel.first_where(gate => gate.id == router.query("gate")) else @home
+live asked_for = router.query("gate")
+pub live here = Gate.named(@asked_for else "") else @home
 pub live current = round_at(@here)
+
+task report_broken_link {
+  restart on @asked_for
+
+  if @asked_for is some(id) and id != @here.id {
+    toasts.show("That link leads to no gate. It may have been cut short.", kind: :warning)
+  }
+}
+
+pub fn go_to_wild_gate(holes: Size) {
+  var rng = random.new(Random.below(1_000_000_000))
+  router.push("?gate={seal.write(Plate(rng.sample(grid.cells, holes)))}")
+}
 
 pub fn round_at(gate: Gate) -> Round { @progress.value.rounds.get(gate.id) else gate.new_round() }
 

@@ -4,6 +4,7 @@ import ./brief { Stars }
 import ./gate { citadel }
 import ./journey
 import ./sky
+import ./toolbar { Toolbar }
 import ./towers
 
 pub view Skyline() {
@@ -19,6 +20,7 @@ pub view Skyline() {
       <div class="title">
         <h1>"Light Through " <em>"the Ice Gate"</em></h1>
         <p>"Read a hidden pattern of pinholes from the light that it casts."</p>
+        <Toolbar/>
       </div>
       <Citadel/>
     </div>

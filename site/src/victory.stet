@@ -59,7 +59,15 @@ fn describe_cost(round: Round) -> Text {
 }
 
 view Onward() {
-  if journey.next_gate is some(next) {
+  if journey.here.is_wild() {
+    <button
+      class="primary"
+      autofocus
+      on.click={journey.go_to_wild_gate(journey.current.hole_count())}
+    >
+      "Find another wild gate"
+    </button>
+  } else if journey.next_gate is some(next) {
     <a class="button primary" href="?gate={next.id}" autofocus>"On to {next.title}"</a>
   } else {
     stars = citadel.sum(tower => gate.stars(journey.round_at(tower)))

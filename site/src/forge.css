@@ -1,0 +1,12 @@
+.forge { --beam: #8fd3ff; width: min(720px, 94vw); max-width: none; }
+.anvil { display: grid; grid-template-columns: 1fr 1fr; align-items: center; gap: 24px; margin: 20px 4px; }
+.anvil canvas { border-radius: 6px; }
+
+.invitation { display: flex; align-items: center; gap: 8px; min-height: 40px; }
+.invitation input { flex: 1; min-width: 0; }
+.invitation button { flex: none; min-width: 8.5rem; }
+footer { display: flex; justify-content: space-between; margin-top: 14px; }
+
+@media (width <= 560px) {
+  .anvil { grid-template-columns: min(100%, 28dvh); justify-content: center; gap: 12px; margin: 14px 0; }
+}
