@@ -28,6 +28,7 @@ main { max-width: 1480px; margin: 0 auto; padding: 0 24px 32px; }
 
 .picture { display: block; width: 100%; height: auto; }
 
+.ruler { position: absolute; inset: 0; width: 100%; height: 100%; fill: none; }
 .figure circle { filter: drop-shadow(0 0 0.2px #9fdcff); }
 
 dialog h2 { margin-bottom: 6px; font-size: 1.6rem; }

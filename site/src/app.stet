@@ -1,3 +1,4 @@
+import widgets/dialog
 import widgets/toasts
 import widgets/tooltips
 import ./album { Album }
@@ -5,14 +6,19 @@ import ./brief { Brief }
 import ./game
 import ./gate_panel { GatePanel }
 import ./hint_panel { HintPanel }
+import ./journey
+import ./keys
 import ./lantern
 import ./plate_panel { PlatePanel }
 import ./skyline { Skyline }
 import ./victory { Victory }
 import ./walls { Comparison, EmblemWall, TrialWall }
 
+// Nobody's progress is erased without their say.
+claim before journey.start_over() { dialog.confirm returned true }
+
 view Page() {
-  <div class="dark page" style.--beam={lantern.beam.css_color}>
+  <div class="dark page" style.--beam={lantern.beam.css_color} on.keydown={keys.press(event)}>
     <Skyline/>
     <main>
       <Brief/>
@@ -28,6 +34,7 @@ view Page() {
     if game.is_celebrating and game.current.revealed_emblem() is some(emblem) {
       <Victory round={game.current} emblem={emblem}/>
     }
+    <dialog.ConfirmDialog/>
     <toasts.ToastList/>
     <tooltips.Tooltips/>
   </div>

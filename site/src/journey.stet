@@ -36,6 +36,12 @@ pub fn go_to_wild_gate(holes: Size) {
   router.push("?gate={seal.write(Plate(rng.sample(grid.cells, holes)))}")
 }
 
+pub fn start_over() {
+  @progress.set(Progress {})
+  game.forget_edits()
+  router.push("?gate={citadel[0].id}")
+}
+
 pub fn round_at(gate: Gate) -> Round { @progress.value.rounds.get(gate.id) else gate.new_round() }
 
 fn shut_gates() -> List<Gate> { citadel.filter(gate => not round_at(gate).is_open) }

@@ -20,6 +20,8 @@ pub live shutter = Shutter {
 
 pub live settings = Exposure { beam: @beam, shutter: @shutter }
 
+pub fn set_beam(choice: Beam) { @beam = choice }
+
 pub fn set_shutter(window: Shutter) {
   @columns = Range { low: window.left + 1, high: window.right + 1 }
   @rows = Range { low: window.top + 1, high: window.bottom + 1 }

@@ -1,26 +1,29 @@
-// The ways to leave the citadel's own gates behind.
+// The buttons under the title, and the dialogs that they open.
 import icons { Icon }
 import widgets/dialog
 import ./forge { Forge }
+import ./guide { Guide }
 import ./journey
 
-type Overlay = wilds | forge
+type Overlay = guide | wilds | forge
 
-table Wilderness | label: Str | holes: Size {
-  frost          | "Frost"    | 4
-  flurry         | "Flurry"   | 6
-  squall         | "Squall"   | 8
-  blizzard       | "Blizzard" | 11
+table Weather | label: Str | holes: Size {
+  frost       | "Frost"    | 4
+  flurry      | "Flurry"   | 6
+  squall      | "Squall"   | 8
+  blizzard    | "Blizzard" | 11
 }
 
 var overlay: Overlay? = none
 
 pub view Toolbar() {
   <div class="toolbar">
+    <button on.click={@overlay = :guide}><Icon name={icons.book_open}/>"How to play"</button>
     <button on.click={@overlay = :wilds}><Icon name={icons.dices}/>"Wild gate"</button>
     <button on.click={@overlay = :forge}><Icon name={icons.hammer}/>"Forge your own"</button>
   </div>
   match @overlay {
+    some(:guide) => <Guide on.close={@overlay = none}/>
     some(:wilds) => <Wilds/>
     some(:forge) => <Forge on.close={@overlay = none}/>
     none => {}
@@ -37,7 +40,7 @@ view Wilds() {
     <h2>"Find a wild gate"</h2>
     <p class="muted">"Beyond the citadel, the weather punches emblems at random."</p>
     <div class="weathers">
-      for weather in Wilderness.all {
+      for weather in Weather.all {
         <button on.click={set_out(weather.holes)}>
           "{weather.label} " <small>"{weather.holes} holes"</small>
         </button>

@@ -21,8 +21,6 @@
 
 .unlit small { color: var(--frost); font: 0.82rem/1.4 var(--font-sans); }
 
-.screen :global(.ruler) { position: absolute; inset: 0; width: 100%; height: 100%; fill: none; }
-
 .comparison { display: grid; grid-template-columns: 1fr auto; align-content: start; align-items: start; gap: 8px 16px; font-size: 0.86rem; }
 .comparison p { color: var(--frost); }
 .comparison strong { color: #fff; }

@@ -1,0 +1,23 @@
+import test_tabs { css, open_tab, role }
+import ./player { punched }
+
+with test_tabs
+
+test "the specimens are spaced as their captions say" {
+  tab = open_tab("/")
+  tab.click("How to play")
+  for holes in ["C4, E4", "B4, G4", "C3, E6"] {
+    expect tab.is_visible(role(:img, "Its holes: {holes}"))
+  }
+}
+
+test "starting over asks first, and then forgets everything" {
+  tab = open_tab("/")
+  for button in ["Expose", "A1", "How to play", "Start over…"] { tab.click(button) }
+  tab.press("escape")
+  expect tab.texts(css(".brief dd")) == ["1", "0", "1"]
+  tab.click("Start over…")
+  tab.click("Forget it all")
+  expect tab.texts(css(".brief dd")) == ["0", "0", "1"] and tab.count(role(:dialog)) == 0
+  expect punched(tab) == ["C3", "D5"] and tab.is_disabled("Undo")
+}
