@@ -29,8 +29,10 @@ main { max-width: 1480px; margin: 0 auto; padding: 0 24px 32px; }
 .picture { display: block; width: 100%; height: auto; }
 
 .ruler { position: absolute; inset: 0; width: 100%; height: 100%; fill: none; }
+.ruler path { vector-effect: non-scaling-stroke; }
 .figure circle { filter: drop-shadow(0 0 0.2px #9fdcff); }
 
+dialog { text-align: start; }
 dialog h2 { margin-bottom: 6px; font-size: 1.6rem; }
 dialog::backdrop { background: #02040bcc; backdrop-filter: blur(3px); }
 
@@ -41,7 +43,7 @@ dialog::backdrop { background: #02040bcc; backdrop-filter: blur(3px); }
   grid-template:
     "gate emblem trial plate" auto
     "gate compare compare plate" 1fr
-    / 1.1fr 1.5fr 1.5fr 1.1fr;
+    / minmax(256px, 1.1fr) 1.5fr 1.5fr minmax(256px, 1.1fr);
   gap: 12px;
 }
 
@@ -69,3 +71,22 @@ dialog::backdrop { background: #02040bcc; backdrop-filter: blur(3px); }
 
 .notebook { display: grid; grid-template-columns: 1fr minmax(0, 420px); gap: 20px 32px; margin: 16px 24px 0; }
 .placeholder { color: var(--frost); font-size: 0.84rem; }
+
+@media (width <= 1000px) {
+  main { max-width: 760px; padding: 0 12px 32px; }
+  .bench { grid-template: "emblem trial" "compare compare" "gate plate" / 1fr 1fr; }
+  .gate-panel, .plate-panel { justify-self: center; width: min(100% - 52px, 290px); margin: 0; }
+  .notebook { grid-template-columns: 1fr; margin: 20px 0 0; }
+}
+
+/* On a phone the walls go between the plates, so that either can be worked while they're in view. */
+@media (width <= 560px) {
+  .bench { grid-template: "gate gate" "emblem trial" "compare compare" "plate plate" / 1fr 1fr; gap: 12px 8px; }
+  .gate-panel { width: 232px; margin-bottom: 6px; }
+  .wall h3 { flex-direction: column; font-size: 1rem; }
+  .wall { justify-content: space-between; }
+}
+
+@media (prefers-reduced-motion: reduce) {
+  *, ::before, ::after { animation-duration: 0s !important; animation-delay: 0s !important; transition: none !important; }
+}

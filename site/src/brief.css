@@ -10,3 +10,14 @@ dd { margin: 0; color: #fff; font-size: 1.4rem; font-variant-numeric: tabular-nu
 
 .stars { color: #33456b; white-space: nowrap; }
 .earned { color: var(--brass); }
+
+@media (width <= 1000px) {
+  .brief { align-items: start; gap: 16px; margin: 4px 0 16px; }
+  .brief > div { display: grid; gap: 6px; }
+  p { padding: 0; border: 0; }
+}
+
+@media (width <= 560px) {
+  .brief { display: grid; justify-content: stretch; gap: 8px; text-align: center; }
+  dl { justify-content: center; }
+}

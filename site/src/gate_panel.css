@@ -12,12 +12,12 @@
 
 .shutter-state {
   display: flex;
+  flex-wrap: wrap;
   justify-content: space-between;
-  gap: 0.5rem;
+  gap: 0 0.25rem;
   margin-top: 22px;
   color: var(--frost);
-  font-size: 0.78rem;
-  white-space: nowrap;
+  font-size: 0.75rem;
 }
 
 .shutter-state button { min-height: 0; height: auto; font-size: inherit; }

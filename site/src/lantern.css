@@ -1,4 +1,4 @@
-.beams { display: grid; grid-template-columns: repeat(4, 1fr); gap: 4px; }
+.beams { display: grid; grid-template-columns: repeat(4, 1fr); gap: 0; }
 
 .beams button {
   display: grid;
@@ -7,7 +7,7 @@
   padding: 7px 0 3px;
   border-radius: 8px;
   color: var(--frost);
-  font-size: 0.75rem;
+  font-size: 0.72rem;
 }
 
 .beams button::before {

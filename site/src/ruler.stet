@@ -8,7 +8,7 @@ pub view Ruler(beam: Beam) {
   live outline = "M 0 {-@arm} V 0 H {@arm} M -3 {-@arm} h 6 M {@arm} -3 v 6"
 
   <svg class="ruler" viewBox="-100 -100 200 200" aria-hidden="true">
-    <path d={@outline} stroke="#000a" stroke-width="2"/>
-    <path d={@outline} stroke="#fff" stroke-width="0.7"/>
+    <path d={@outline} stroke="#000a" stroke-width="3.5"/>
+    <path d={@outline} stroke="#fff" stroke-width="1.5"/>
   </svg>
 }

@@ -15,7 +15,7 @@
 .title { display: grid; gap: 6px; }
 h1 { color: #fff; font-size: clamp(1.7rem, 3.2vw, 2.6rem); font-weight: 400; line-height: 1.1; text-shadow: 0 0 28px #8fd3ff66; }
 h1 em { color: #aee0ff; white-space: nowrap; }
-.title p { color: #b9cbe6; font-size: 0.92rem; }
+.title p { color: var(--ice); font-size: 0.92rem; text-shadow: 0 1px 6px var(--night); text-wrap: balance; }
 
 .citadel {
   position: relative;
@@ -47,3 +47,16 @@ a :global(.stars) { grid-row: 3; }
 a.open b { color: #071228; }
 a:hover { background: linear-gradient(transparent, #8fd3ff1f); }
 a[aria-current] { background: radial-gradient(50% 60% at bottom, #bfe6ff59, transparent); box-shadow: 0 2px 0 var(--ice); border-radius: 0; }
+
+@media (width <= 1100px) {
+  .citadel { width: 52%; }
+}
+
+@media (width <= 860px) {
+  .foreground { flex-direction: column; padding: 18px 8px 0; }
+  .sky { object-position: 72% 100%; opacity: 0.8; }
+  .title { justify-items: center; text-align: center; }
+  .citadel { width: min(100%, 600px); }
+  a { font-size: 2.6cqw; }
+  a b { font-size: 2.9cqw; }
+}

@@ -6,3 +6,8 @@
 .weathers button { flex-direction: column; gap: 0; height: auto; padding: 12px; border-color: var(--border); background: #14203a; font-size: 1rem; }
 .weathers button:hover { border-color: var(--ice); }
 .weathers small { color: var(--frost); }
+
+@media (width <= 860px) {
+  .toolbar { justify-content: center; gap: 6px; }
+  .toolbar button { padding-inline: 10px; }
+}

@@ -22,7 +22,8 @@
 .unlit small { color: var(--frost); font: 0.82rem/1.4 var(--font-sans); }
 
 .comparison { display: grid; grid-template-columns: 1fr auto; align-content: start; align-items: start; gap: 8px 16px; font-size: 0.86rem; }
-.comparison p { color: var(--frost); }
+/* The sentence may take two lines, and the plate mustn't jump under a finger when it does. */
+.comparison p { min-height: 2lh; color: var(--frost); }
 .comparison strong { color: #fff; }
 .comparison label { font-size: inherit; }
 .gauge { grid-column: 1 / -1; height: 6px; border-radius: 3px; background: #16223d; }
@@ -47,4 +48,10 @@
   .screen.lit::before { opacity: 0.45; }
   .emblem-wall .screen::before { right: 100%; }
   .trial-wall .screen::before { left: 100%; scale: -1 1; }
+}
+
+@media (width <= 560px) {
+  .unlit { padding: 8%; font-size: 1rem; }
+  .unlit small { font-size: 0.74rem; }
+  .comparison p { font-size: 0.8rem; }
 }
