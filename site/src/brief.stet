@@ -6,7 +6,15 @@ pub view Brief() {
   <header class="brief">
     <div>
       <h2>{journey.here.title}</h2>
-      <p>{journey.here.lesson}</p>
+      if journey.current.is_open {
+        <p>
+          <Stars count={gate.stars(journey.current)}/>
+          " This gate is open, so every beam and shutter is free to try. "
+          if journey.next_gate is some(next) { <a href="?gate={next.id}">"On to {next.title}"</a> }
+        </p>
+      } else {
+        <p>{journey.here.lesson}</p>
+      }
     </div>
     <dl>
       <div><dt>"Exposures"</dt><dd>"{journey.current.exposures.size}"</dd></div>

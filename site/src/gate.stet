@@ -33,7 +33,7 @@ pub const citadel: List<Gate> = [
   Gate {
     id: "1",
     title: "The Outer Gate",
-    lesson: "Two pinholes are hidden in the ice. Press Expose, then drag a hole on your plate until both walls look the same. Holes that are farther apart make finer stripes.",
+    lesson: "Two pinholes are hidden in the ice. Press Expose, drag a hole on your plate until both walls look the same, and try it in the gate. Holes that are farther apart make finer stripes.",
     emblem_name: "The Twins",
     emblem: Plate.drawn(". . . ..o..o"),
     first_trial: Plate.drawn(". . ..o . ...o"),

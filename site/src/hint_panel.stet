@@ -23,7 +23,11 @@ pub view HintPanel() {
       }
     </ul>
     <div class="offer">
-      <button disabled={not game.current.has_hint_left()} on.click={game.take_hint()}>
+      <button
+        disabled={not game.current.has_hint_left()}
+        // The second half of a double click mustn't buy a second hint.
+        on.click={if event.click_count <= 1 { game.take_hint() }}
+      >
         <Icon name={icons.lightbulb}/>"Take a hint"
       </button>
       <p class="placeholder">

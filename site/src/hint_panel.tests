@@ -11,3 +11,10 @@ test "a hint names a true spacing, and says when the plate has it" {
   expect tab.is_disabled("Take a hint")
   expect tab.is_visible("Every spacing in the emblem has been named.")
 }
+
+test "a double click buys one hint" {
+  tab = open_tab("/?gate=6")
+  tab.click("Take a hint")
+  tab.double_click("Take a hint")
+  expect tab.texts(css(".hints li strong")) == ["6 right, 4 down", "6 right, 2 down"]
+}

@@ -7,6 +7,7 @@
 .numbers { inset: 0 auto 0 calc(100% + 10px); }
 
 .try { margin-top: 24px; border: 1px solid var(--brass); background: #e3c58314; color: var(--brass); }
-.try:hover:enabled { background: var(--brass); color: #1a1204; }
+.try.ready { box-shadow: 0 0 24px -2px var(--brass); }
+.try.ready, .try:hover:enabled { background: var(--brass); color: #1a1204; }
 
 .refusal { color: #ffb9a8; font-size: 0.82rem; line-height: 1.35; }

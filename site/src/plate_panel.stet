@@ -26,7 +26,12 @@ pub view PlatePanel() {
       <lantern.Blades/>
       <Coordinates/>
     </div>
-    <button class="try" disabled={@punched == 0} on.click={game.try_gate()}>
+    <button
+      class="try"
+      class.ready={game.current.looks_right() and not game.current.is_open}
+      disabled={@punched == 0}
+      on.click={game.try_gate()}
+    >
       <Icon name={icons.key_round}/>
       if game.current.is_open { "See the emblem" } else { "Try it in the gate" }
     </button>

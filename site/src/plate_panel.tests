@@ -51,3 +51,14 @@ test "the same answer is refused after a shutter test, until it's moved into pla
   tab.click("Try it in the gate")
   expect tab.is_visible(role(:dialog, "The gate opens"))
 }
+
+test "the button glows only while the plate agrees with every picture, and there is one" {
+  tab = open_tab("/")
+  punch(tab, "D5 F3")
+  expect tab.count(css(".try.ready")) == 0
+  tab.click("Expose")
+  expect tab.count(css(".try.ready")) == 1
+  drag(tab, gate_face(), ["A4", "G7"])
+  tab.click("Expose")
+  expect tab.count(css(".try.ready")) == 0
+}

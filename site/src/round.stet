@@ -67,6 +67,16 @@ pub fn Round.take_hint(edit self) {
   if hint.choose(@emblem, @trial, @hints) is some(named) { @hints.push(named) }
 }
 
+// Whether the trial plate has enough holes and agrees with every picture so far, of which there's
+// at least one. The player can see all of that for themselves.
+pub fn Round.looks_right(self) -> Bool {
+  @trial.holes.size == @hole_count()
+    and not @exposures.is_empty()
+    and @exposures.all(
+      exposure => @emblem_light(exposure) == Light.through(@trial, exposure.shutter)
+    )
+}
+
 // The plate that opened a gate stays in it.
 pub fn Round.set_trial(edit self, trial: Plate) {
   if not @is_open { @trial = trial }

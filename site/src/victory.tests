@@ -21,7 +21,7 @@ test "an opened gate shows its emblem and what it cost, and leads on to the next
   middle = color_in(tab, css(".victory canvas"), 0.5, 0.5)
   expect middle.r > 240 and middle.g > 240 and middle.b > 240
 
-  tab.click("On to The Windward Gate")
+  tab.click(css(".victory a", text: "On to The Windward Gate"))
   expect tab.texts(css(".brief h2")) == ["The Windward Gate"] and tab.count(role(:dialog)) == 0
 }
 
@@ -32,6 +32,7 @@ test "once a gate is open its light is free, and its score stays as it was" {
   tab.click("Try it in the gate")
   expect tab.texts(css(".victory p")) == ["It took 1 exposure. Par is 1."]
   tab.click("Stay and play with the light")
+  expect tab.texts(css(".brief a")) == ["On to The Leaning Gate"]
   tab.click("Sapphire")
   expect tab.is_visible(emblem_wall()) and tab.texts(css(".brief dd")) == ["1", "0", "1"]
   expect tab.is_disabled("A1") and tab.is_disabled("Undo") and tab.is_disabled("Take a hint")
