@@ -5,6 +5,10 @@ import ./spacing { Spacing, spacings }
 
 // Whether stepping by this spacing from one hole of the plate lands on another.
 pub fn occurs(spacing: Spacing, plate: Plate) -> Bool {
+  claim result == any a in plate.holes {
+    any b in plate.holes { a != b and Spacing.between(a, b) == spacing }
+  }
+
   plate.holes.any(from => plate.holes.any(to => {
     to != from and to.column == from.column + spacing.right and to.row == from.row + spacing.down
   }))

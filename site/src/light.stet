@@ -3,7 +3,7 @@
 // Far from the plate, each hole adds an even glow and each pair of holes adds one set of stripes,
 // which depends only on the pair's spacing. So those counts decide the whole picture, and two
 // lights can be compared exactly, with no tolerance. wall.stet turns one into pixels.
-import ./grid { Cell }
+import ./grid { Cell, side }
 import ./plate { Plate }
 import ./shutter { Shutter }
 import ./spacing { Spacing, spacings }
@@ -20,8 +20,22 @@ pub fn Light.through(plate: Plate, shutter: Shutter) -> Light {
   }
 
   lit = lit_holes(plate, shutter)
-  pairs = spacings.map(spacing => lit.sum(hole => count_partners(hole, lit, spacing)) / 2)
-  Light { holes: lit.size, pairs }
+  Light { holes: lit.size, pairs: spacings.map(spacing => count_pairs(lit, spacing)) }
+}
+
+fn count_pairs(holes: [Cell], spacing: Spacing) -> Int {
+  proved require holes.size <= side * side
+  claim result == count_ends(holes, spacing) / 2
+  claim never panics
+
+  var ends = 0
+  for i, hole in holes {
+    invariant 0 <= ends <= side * side * i
+
+    ends += count_partners(hole, holes, spacing)
+  }
+
+  ends / 2
 }
 
 pub fn lit_holes(plate: Plate, shutter: Shutter) -> List<Cell> {

@@ -4,7 +4,11 @@ import ./grid { Cell, Move, side }
 
 pub type Plate { pub readonly holes: List<Cell> }
   // A cell is either a hole or it isn't, so no cell is punched twice.
-  claim @holes.all_distinct(hole => hole)
+  // allow(slow-guard): a plate has at most 49 holes.
+  claim every i in 0..@holes.size {
+    every earlier in 0..i { @holes[earlier] != @holes[i] }
+  }
+  claim @holes.size <= side * side
 
 pub Plate is Json
 
@@ -41,6 +45,7 @@ pub fn Plate.toggle(edit self, cell: Cell) {
   claim every other: Cell { other == cell or @has(other) == old @has(other) }
 
   if @has(cell) { @holes.retain(hole => hole != cell) } else { @holes.push(cell) }
+  proof pigeonhole_in_range(@holes, hole => hole.row * side + hole.column, 0, side * side)
 }
 
 // Returns none if the move would carry a hole off the grid.
@@ -75,5 +80,24 @@ pub fn Plate.is_twin_of(self, other: Plate) -> Bool {
 }
 
 pub fn Plate.lands_on(self, other: Plate, move: Move) -> Bool {
+  spec reaches = every from in @holes {
+    any to in other.holes { carries(move, from, to) }
+  }
+
+  spec covers = every to in other.holes {
+    any from in @holes { carries(move, from, to) }
+  }
+
+  claim result == (reaches and covers)
+
   @moved(move) is some(moved) and moved.is_same_as(other)
+}
+
+// A shift keeps the difference between a hole and its image, and a half turn keeps their sum.
+spec fn carries(move: Move, from: Cell, to: Cell) -> Bool {
+  if move.is_turned {
+    to.column + from.column == side - 1 + move.right and to.row + from.row == side - 1 + move.down
+  } else {
+    to.column - from.column == move.right and to.row - from.row == move.down
+  }
 }

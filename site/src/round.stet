@@ -17,7 +17,14 @@ pub type Round {
   // Hints name only a spacing that really occurs between two hidden holes.
   claim every named in @hints { hint.occurs(named, @emblem) }
   // Nobody pays twice for the same picture or the same hint.
-  claim @exposures.all_distinct(exposure => exposure) and @hints.all_distinct(named => named)
+  // allow(slow-guard): each exposure took a click, so there are few.
+  claim every i in 0..@exposures.size {
+    every earlier in 0..i { @exposures[earlier] != @exposures[i] }
+  }
+  // allow(slow-guard): there are only 84 spacings.
+  claim every i in 0..@hints.size {
+    every earlier in 0..i { @hints[earlier] != @hints[i] }
+  }
   // A gate only stands open for an answer that it accepts.
   claim if @is_open { judge(@trial, @emblem, @exposures) == :accepted }
 
