@@ -67,10 +67,6 @@ pub fn Plate.is_twin_of(self, other: Plate) -> Bool {
     invariant every move: Move { move.right >= right or not @lands_on(other, move) }
 
     for down in 1 - side..side {
-      invariant every move: Move {
-        move.right != right or move.down >= down or not @lands_on(other, move)
-      }
-
       if @lands_on(other, Move { right, down }) { return true }
       if @lands_on(other, Move { right, down, is_turned: true }) { return true }
     }

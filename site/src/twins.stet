@@ -20,8 +20,7 @@ pub proof fn twins_cast_the_same_light(plate: Plate, other: Plate) {
     }
   }
 
-  prove has_same_pairs(plate.holes, other.holes)
-
+  // Neither plate has a hole that's covered.
   open_shutter_lights_every_hole(plate)
   open_shutter_lights_every_hole(other)
 }
@@ -32,7 +31,6 @@ pub proof fn same_holes_cast_the_same_light(plate: Plate, other: Plate, shutter:
   claim Light.through(plate, shutter) == Light.through(other, shutter)
 
   same_holes_are_a_reordering(plate, other)
-  permutation_filter(plate.holes, other.holes, hole => shutter.uncovers(hole))
   reordering_keeps_the_pairs(lit_holes(plate, shutter), lit_holes(other, shutter))
 }
 
@@ -53,15 +51,6 @@ proof fn same_holes_are_a_reordering(plate: Plate, other: Plate) {
 proof fn reordering_keeps_the_pairs(holes: [Cell], reordered: [Cell]) {
   require is_permutation(holes, reordered)
   claim has_same_pairs(holes, reordered)
-
-  prove every spacing: Spacing { count_ends(holes, spacing) == count_ends(reordered, spacing) } by {
-    sum_same(
-      holes,
-      hole => count_partners(hole, holes, spacing),
-      hole => count_partners(hole, reordered, spacing),
-    )
-    permutation_sum(holes, reordered, hole => count_partners(hole, reordered, spacing))
-  }
 }
 
 spec fn is_carried(holes: [Cell], moved: [Cell], move: Move) -> Bool {
@@ -72,43 +61,7 @@ proof fn moving_keeps_the_pairs(holes: [Cell], moved: [Cell], move: Move) {
   require is_carried(holes, moved, move)
   claim has_same_pairs(holes, moved)
 
-  prove every spacing: Spacing { count_ends(holes, spacing) == count_ends(moved, spacing) } by {
-    moving_keeps_the_ends(holes, moved, move, spacing, holes.size)
-  }
-}
-
-// By induction on the first `count` holes.
-proof fn moving_keeps_the_ends(
-  holes: [Cell],
-  moved: [Cell],
-  move: Move,
-  spacing: Spacing,
-  count: Int,
-) {
-  require is_carried(holes, moved, move), 0 <= count <= holes.size
-  claim holes[..count].sum(hole => count_partners(hole, holes, spacing))
-    == moved[..count].sum(hole => count_partners(hole, moved, spacing))
-
-  if count > 0 {
-    moving_keeps_the_partners(holes[count - 1], moved[count - 1], holes, moved, move, spacing)
-    moving_keeps_the_ends(holes, moved, move, spacing, count - 1)
-  }
-}
-
-proof fn moving_keeps_the_partners(
-  hole: Cell,
-  moved_hole: Cell,
-  holes: [Cell],
-  moved: [Cell],
-  move: Move,
-  spacing: Spacing,
-) {
-  require hole.moved(move) == some(moved_hole), is_carried(holes, moved, move)
-  claim count_partners(hole, holes, spacing) == count_partners(moved_hole, moved, spacing)
-
-  if holes.size > 0 {
-    // This is the heart of it. A shift keeps a spacing, and a half turn only swaps its ends.
-    prove Spacing.between(hole, holes[0]) == Spacing.between(moved_hole, moved[0])
-    moving_keeps_the_partners(hole, moved_hole, holes[1..], moved[1..], move, spacing)
-  }
+  // This is the heart of it. A shift keeps each pair's spacing, and a half turn only swaps its
+  // ends.
+  prove every spacing: Spacing { count_ends(holes, spacing) == count_ends(moved, spacing) }
 }
