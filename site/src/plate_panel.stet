@@ -5,6 +5,7 @@ import ./grid { Move, side }
 import ./journey
 import ./lantern
 import ./plate_editor { PlateEditor }
+import ./round { Round }
 import ./verdict { Verdict }
 
 pub view PlatePanel() {
@@ -36,17 +37,19 @@ pub view PlatePanel() {
       if game.current.is_open { "See the emblem" } else { "Try it in the gate" }
     </button>
     <p class="refusal" role="status">
-      if game.last_verdict is some(verdict) { {explain(verdict)} }
+      if game.last_verdict is some(verdict) { {explain(verdict, game.current)} }
     </p>
   </section>
 }
 
-fn explain(verdict: Verdict) -> Text {
+fn explain(verdict: Verdict, round: Round) -> Text {
   match verdict {
     :accepted => ""
     :misplaced(at) =>
       "Right shape! But the shutter in exposure {at + 1} shows that it’s shifted or half-turned."
     :contradicted(at) => "It stays shut. Your light differs in exposure {at + 1}."
+    // Counting holes is free, so nobody is sent to buy an exposure for that.
+    :wrong if round.trial.holes.size != round.hole_count() => "It stays shut. The emblem has {round.hole_count()} holes, and your plate has {round.trial.holes.size}."
     :wrong => "It stays shut, though no picture shows why yet. Take an exposure of something new."
   }
 }

@@ -31,6 +31,13 @@ test "a wrong plate is refused with a reason, which goes when the plate changes"
   expect not tab.has_text(css(".plate-panel"), "shut")
 }
 
+test "a plate with too few holes is told so, and not to take an exposure" {
+  tab = open_tab("/?gate=3")
+  tab.click("A1")
+  tab.click("Try it in the gate")
+  expect tab.is_visible("It stays shut. The emblem has 3 holes, and your plate has 1.")
+}
+
 test "a shifted answer opens the gate if the shutter hasn't been used" {
   tab = open_tab("/")
   tab.click("Expose")
