@@ -1,5 +1,5 @@
 import test_tabs { css, open_tab }
-import ./player { drag, emblem_wall, gate_face, punch, sample }
+import ./player { color_in, drag, emblem_wall, gate_face, punch, sample }
 
 with test_tabs
 
@@ -13,6 +13,10 @@ test "each exposure is kept and scored with its own shutter, and goes back on th
   punch(tab, "D5 F3")
   expect tab.texts(css(".print .facts > *"))
     == ["1. Jade", "No shutter", "100% alike", "2. Amber", "A4–G7", "0% alike"]
+
+  // Each print keeps the color of its own beam.
+  expect color_in(tab, css(".album li:first-child canvas"), 0.5, 0.5).r < 100
+  expect color_in(tab, css(".album li:last-child canvas"), 0.5, 0.5).r > 200
 
   tab.click(css(".album li:first-child button"))
   expect sample(tab, emblem_wall()) == first and tab.count(css(".print")) == 2

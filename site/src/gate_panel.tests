@@ -1,4 +1,4 @@
-import test_tabs { css, open_blank_tab, open_tab }
+import test_tabs { css, open_blank_tab, open_tab, wait }
 import ./player { drag, emblem_wall, gate_face, middle_of }
 
 with test_tabs
@@ -21,6 +21,15 @@ test "each slider moves its own blade" {
   }
 
   expect tab.is_visible("Uncovered: B3–E4")
+
+  // The blades are drawn over that many cells, on both plates.
+  wait(1s)
+  panel = each(".gate-panel", ".plate-panel")
+  cell = tab.bounding_box(css("{panel} .blades")).width / 7.0
+  for (blade, covered) in [("left", 1.0), ("right", 2.0), ("top", 2.0), ("bottom", 3.0)] {
+    box = tab.bounding_box(css("{panel} .blade.{blade}"))
+    expect (min(box.width, box.height) - covered * cell).abs() < 1.0
+  }
 }
 
 test "an interrupted drag puts the shutter back" {

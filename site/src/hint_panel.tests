@@ -18,3 +18,11 @@ test "a double click buys one hint" {
   tab.double_click("Take a hint")
   expect tab.texts(css(".hints li strong")) == ["6 right, 4 down", "6 right, 2 down"]
 }
+
+test "a hint's sketch leans the way that its words say" {
+  tab = open_tab("/?gate=2")
+  tab.click("Take a hint")
+  expect tab.texts(css(".hints li strong")) == ["2 left, 4 down"]
+  (upper, lower) = (css(".hints circle[cy='-4']"), css(".hints circle[cy='4']"))
+  expect tab.attribute(upper, "cx") == "2" and tab.attribute(lower, "cx") == "-2"
+}

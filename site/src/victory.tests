@@ -16,6 +16,9 @@ test "an opened gate shows its emblem and what it cost, and leads on to the next
   ]
   expect tab.attribute(css(".victory .stars"), "aria-label") == "2 of 3 stars"
   expect tab.attribute(css(".victory .figure"), "aria-label") == "The emblem: D2, B5, F5"
+  for (x, y) in [(3, 1), (1, 4), (5, 4)] {
+    expect tab.count(css(".victory circle[cx='{x}'][cy='{y}']")) == 1
+  }
 
   // Every color is brightest in the middle, so moonlight is white there.
   middle = color_in(tab, css(".victory canvas"), 0.5, 0.5)

@@ -1,4 +1,4 @@
-import test_tabs { css, open_tab, role }
+import test_tabs { css, open_tab, role, wait }
 import ./player { color_in, emblem_wall, punch, sample, trial_wall }
 
 with test_tabs
@@ -26,6 +26,12 @@ test "the two walls show the same pixels once the plate is the emblem's twin" {
   expect sample(tab, emblem_wall()) != sample(tab, trial_wall())
   punch(tab, "D5 F3")
   expect sample(tab, emblem_wall()) == sample(tab, trial_wall())
+
+  // A shutter that covers one hole of each takes the stripes off both walls.
+  tab.type("Right blade", "4")
+  tab.click("Expose")
+  expect sample(tab, emblem_wall()) == sample(tab, trial_wall())
+  expect color_in(tab, trial_wall(), 0.5 + 1.0 / 18.0, 0.5).g > 200
 }
 
 test "the gauge follows the plate" {
@@ -35,6 +41,9 @@ test "the gauge follows the plate" {
   expect tab.texts(gauge) == ["0% alike. You have 0 of its 1 set of stripes, and 1 stray set."]
   tab.click("F3")
   expect tab.texts(gauge) == ["33% alike. You have 1 of its 1 set of stripes, and 2 stray sets."]
+  wait(1s)
+  filled = tab.bounding_box(css(".gauge div")).width / tab.bounding_box(css(".gauge")).width
+  expect (filled - 0.33).abs() < 0.005
   tab.click("D5")
   expect tab.texts(gauge) == ["100% alike. The two lights are exactly the same."]
 }
