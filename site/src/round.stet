@@ -27,10 +27,43 @@ pub type Round {
   }
   // A gate only stands open for an answer that it accepts.
   claim if @is_open { judge(@trial, @emblem, @exposures) == :accepted }
+  // This binds each method that changes a round, even one that's added later.
+  claim every method { @follows(old self) }
 
 pub Round is Json
 
-pub fn Round.new(emblem: Plate, trial: Plate = Plate()) -> Round { Round { emblem, trial } }
+// No play swaps the emblem, takes back a picture or a hint, or changes a gate that has opened.
+pub spec fn Round.follows(self, earlier: Round) -> Bool {
+  identical(@emblem, earlier.emblem)
+    and extends(@exposures, earlier.exposures)
+    and extends(@hints, earlier.hints)
+    and (not earlier.is_open or identical(self, earlier))
+}
+
+spec fn extends<T: Exact>(list: [T], start: [T]) -> Bool {
+  start.size <= list.size and every i in 0..start.size { identical(list[i], start[i]) }
+}
+
+// So that holds however many plays there are, and the score is never refunded.
+pub proof fn plays_add_up(first: Round, second: Round, third: Round) {
+  require second.follows(first) and third.follows(second)
+  claim third.follows(first) and third.cost() >= first.cost()
+}
+
+// Whatever is played after a picture has told a plate from the emblem, that plate stays out.
+pub proof fn told_apart_for_good(earlier: Round, later: Round, exposure: Exposure) {
+  require later.follows(earlier) and earlier.exposures.has(exposure)
+  require Light.through(later.trial, exposure.shutter)
+    != Light.through(earlier.emblem, exposure.shutter)
+
+  claim not later.is_open
+}
+
+pub fn Round.new(emblem: Plate, trial: Plate = Plate()) -> Round {
+  claim identical(result, Round { emblem, trial, exposures: [], hints: [], is_open: false })
+
+  Round { emblem, trial }
+}
 
 pub fn Round.hole_count(self) -> Size { @emblem.holes.size }
 
@@ -45,6 +78,7 @@ pub fn Round.expose(edit self, exposure: Exposure) {
   }
 
   claim if not is_new { identical(self, old self) }
+  claim @cost() == old @cost() + Int(is_new)
 
   if not @is_open and not @exposures.has(exposure) { @exposures.push(exposure) }
 }
@@ -61,6 +95,7 @@ pub fn Round.emblem_light(self, exposure: Exposure) -> Light? {
 
 pub fn Round.revealed_emblem(self) -> Plate? {
   claim (result is none) == not @is_open
+  claim if result is some(shown) { identical(shown, @emblem) }
 
   if @is_open { @emblem } else { none }
 }
@@ -70,6 +105,10 @@ pub fn Round.has_hint_left(self) -> Bool {
 }
 
 pub fn Round.take_hint(edit self) {
+  claim identical(self, Round { ..old self, hints: @hints })
+  claim @hints.size == old @hints.size + Int(old @has_hint_left())
+  claim @cost() == old @cost() + Int(old @has_hint_left())
+
   if @is_open { return }
   if hint.choose(@emblem, @trial, @hints) is some(named) { @hints.push(named) }
 }
@@ -77,6 +116,12 @@ pub fn Round.take_hint(edit self) {
 // Whether the trial plate has enough holes and agrees with every picture so far, of which there's
 // at least one. The player can see all of that for themselves.
 pub fn Round.looks_right(self) -> Bool {
+  spec agrees = every exposure in @exposures {
+    Light.through(@trial, exposure.shutter) == Light.through(@emblem, exposure.shutter)
+  }
+
+  claim result == (@trial.holes.size == @emblem.holes.size and @exposures.size > 0 and agrees)
+
   @trial.holes.size == @hole_count()
     and not @exposures.is_empty()
     and @exposures.all(
@@ -86,6 +131,8 @@ pub fn Round.looks_right(self) -> Bool {
 
 // The plate that opened a gate stays in it.
 pub fn Round.set_trial(edit self, trial: Plate) {
+  claim identical(self, if old @is_open { old self } else { Round { ..old self, trial } })
+
   if not @is_open { @trial = trial }
 }
 

@@ -1,3 +1,4 @@
+import ./beam { Beam }
 import ./plate { Plate }
 import ./shutter { Shutter }
 import ./verdict { Exposure }
@@ -34,6 +35,17 @@ test "a shutter test that's taken after a refusal still counts against a shifted
   round.expose(Exposure { beam: :jade, shutter: Shutter { right: 3 } })
   expect round.try_gate() == :misplaced(0)
   expect round.revealed_emblem() is none
+}
+
+test "late in a round, a hint or a new plate refunds nothing and lets in no twin" {
+  var round = Round(emblem)
+  for beam in Beam.all {
+    round.expose(Exposure { beam, shutter: Shutter { right: 3 } })
+  }
+
+  round.take_hint()
+  round.set_trial(Plate.drawn(".o..o ..o.."))
+  expect round.cost() == 5 and round.try_gate() == :misplaced(0)
 }
 
 test "nothing changes once the gate is open" {
