@@ -18,11 +18,22 @@ pub fn occurs(spacing: Spacing, plate: Plate) -> Bool {
 pub fn choose(emblem: Plate, trial: Plate, named: [Spacing]) -> Spacing? {
   claim if result is some(hint) { occurs(hint, emblem) and not named.has(hint) }
 
+  // Hints run out only when every pair of holes has been named.
+  claim (result is none) == all_are_named(emblem, named)
+
+  proof spacing.each_is_listed_once()
+
   // What the trial plate lacks is the most use, and of that the widest, whose stripes are the
   // hardest to count.
   spacings
     .filter(spacing => occurs(spacing, emblem) and not named.has(spacing))
     .max_by(spacing => (not occurs(spacing, trial), spacing.length_squared()))
+}
+
+pub spec fn all_are_named(emblem: Plate, named: [Spacing]) -> Bool {
+  every a in emblem.holes {
+    every b in emblem.holes { a == b or named.has(Spacing.between(a, b)) }
+  }
 }
 
 test "a hint names the widest spacing that the trial plate lacks" {

@@ -2,7 +2,7 @@
 //
 // Far from the plate, each hole adds an even glow and each pair of holes adds one set of stripes,
 // which depends only on the pair's spacing. So those counts decide the whole picture, and two
-// lights can be compared exactly, with no tolerance. wall.stet turns one into pixels.
+// lights can be compared exactly, with no tolerance. wave.stet turns one into pixels.
 import ./grid { Cell, side }
 import ./plate { Plate }
 import ./shutter { Shutter }
@@ -14,18 +14,20 @@ pub type Light { pub readonly holes: Size, pub readonly pairs: List<Int> }
 
 // This is the only way to make a Light, whether the plate is the emblem or the player's.
 pub fn Light.through(plate: Plate, shutter: Shutter) -> Light {
-  claim result.holes == lit_holes(plate, shutter).size
+  claim result.holes == in_window(plate, shutter).size
   claim every i, spacing in spacings {
-    result.pairs[i] == count_ends(lit_holes(plate, shutter), spacing) / 2
+    result.pairs[i] == pairs_apart(in_window(plate, shutter), spacing)
   }
 
   lit = lit_holes(plate, shutter)
+  prove identical(lit, in_window(plate, shutter))
+  proof spacing.each_is_listed_once()
   Light { holes: lit.size, pairs: spacings.map(spacing => count_pairs(lit, spacing)) }
 }
 
 fn count_pairs(holes: [Cell], spacing: Spacing) -> Int {
-  proved require holes.size <= side * side
-  claim result == count_ends(holes, spacing) / 2
+  proved require holes.size <= side * side and spacing.is_real()
+  claim result == pairs_apart(holes, spacing)
   claim never panics
 
   var ends = 0
@@ -35,6 +37,7 @@ fn count_pairs(holes: [Cell], spacing: Spacing) -> Int {
     ends += count_partners(hole, holes, spacing)
   }
 
+  proof each_pair_has_two_ends(holes, spacing)
   ends / 2
 }
 
@@ -49,4 +52,71 @@ pub spec fn count_ends(holes: [Cell], spacing: Spacing) -> Int {
 
 pub fn count_partners(hole: Cell, holes: [Cell], spacing: Spacing) -> Int {
   holes.count(other => Spacing.between(hole, other) == spacing)
+}
+
+// From here on nothing runs. These say what a light is, and call none of the code above, so that a
+// slip there can't change the claims too.
+pub spec fn in_window(plate: Plate, shutter: Shutter) -> [Cell] {
+  plate.holes.filter(hole => {
+    shutter.left <= hole.column <= shutter.right and shutter.top <= hole.row <= shutter.bottom
+  })
+}
+
+pub spec fn pairs_apart(holes: [Cell], step: Spacing) -> Int {
+  holes.sum(from => steps_from(from, holes, step))
+}
+
+spec fn steps_from(from: Cell, holes: [Cell], step: Spacing) -> Int {
+  holes.count(to => is_step(from, to, step))
+}
+
+spec fn steps_to(to: Cell, holes: [Cell], step: Spacing) -> Int {
+  holes.count(from => is_step(from, to, step))
+}
+
+spec fn is_step(from: Cell, to: Cell, step: Spacing) -> Bool {
+  to.column - from.column == step.right and to.row - from.row == step.down
+}
+
+// Two lights never pass for the same if any set of stripes differs, wherever on the grid it's from.
+pub proof fn no_difference_is_missed(plate: Plate, other: Plate, shutter: Shutter, step: Spacing) {
+  require Light.through(plate, shutter) == Light.through(other, shutter) and step.is_real()
+  claim pairs_apart(in_window(plate, shutter), step) == pairs_apart(in_window(other, shutter), step)
+
+  spacing.each_is_listed_once()
+}
+
+pub proof fn each_pair_has_two_ends(holes: [Cell], spacing: Spacing) {
+  require spacing.is_real()
+  claim count_ends(holes, spacing) == 2 * pairs_apart(holes, spacing)
+
+  prove every hole in holes {
+    count_partners(hole, holes, spacing)
+      == steps_from(hole, holes, spacing) + steps_to(hole, holes, spacing)
+  }
+
+  // Every step that leaves one hole reaches another, so there are as many of each.
+  sum_by_rows_or_columns(
+    holes,
+    holes,
+    (from, to) => Int(is_step(from, to, spacing)),
+    from => steps_from(from, holes, spacing),
+    to => steps_to(to, holes, spacing),
+  )
+  sum_of_parts(
+    holes,
+    hole => count_partners(hole, holes, spacing),
+    from => steps_from(from, holes, spacing),
+    to => steps_to(to, holes, spacing),
+  )
+}
+
+proof fn sum_of_parts(
+  holes: [Cell],
+  whole: fn(Cell) -> Int,
+  first: fn(Cell) -> Int,
+  second: fn(Cell) -> Int,
+) {
+  require every hole in holes { whole(hole) == first(hole) + second(hole) }
+  claim holes.sum(whole) == holes.sum(first) + holes.sum(second)
 }

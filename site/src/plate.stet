@@ -13,7 +13,7 @@ pub type Plate { pub readonly holes: List<Cell> }
 pub Plate is Json
 
 pub fn Plate.new(cells: [Cell] = []) -> Plate {
-  claim every cell: Cell { result.has(cell) == cells.has(cell) }
+  claim every cell: Cell { result.holes.has(cell) == cells.has(cell) }
 
   var plate = Plate { holes: [] }
   for cell in cells {
@@ -41,8 +41,8 @@ pub fn Plate.has(self, cell: Cell) -> Bool { @holes.has(cell) }
 
 // Punches the cell, or fills it in if it's a hole already.
 pub fn Plate.toggle(edit self, cell: Cell) {
-  claim @has(cell) != old @has(cell)
-  claim every other: Cell { other == cell or @has(other) == old @has(other) }
+  claim @holes.has(cell) != old @holes.has(cell)
+  claim every other: Cell { other == cell or @holes.has(other) == old @holes.has(other) }
 
   if @has(cell) { @holes.retain(hole => hole != cell) } else { @holes.push(cell) }
   proof pigeonhole_in_range(@holes, hole => hole.row * side + hole.column, 0, side * side)
@@ -50,12 +50,23 @@ pub fn Plate.toggle(edit self, cell: Cell) {
 
 // Returns none if the move would carry a hole off the grid.
 pub fn Plate.moved(self, move: Move) -> Plate? {
+  claim (result is none) == any from in @holes {
+    every to: Cell { not carries(move, from, to) }
+  }
+
+  claim if result is some(moved) {
+    moved.holes.size == @holes.size
+      and every i, from in @holes { carries(move, from, moved.holes[i]) }
+  }
+
   if @holes.any(hole => hole.moved(move) is none) { return none }
   Plate { holes: @holes.map(hole => hole.moved(move) else hole) }
 }
 
 // Whether the plates have the same holes, in whatever order those were punched.
 pub fn Plate.is_same_as(self, other: Plate) -> Bool {
+  claim result == every cell: Cell { @holes.has(cell) == other.holes.has(cell) }
+
   @holes.all(hole => other.has(hole)) and other.holes.all(hole => @has(hole))
 }
 

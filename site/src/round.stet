@@ -101,6 +101,8 @@ pub fn Round.revealed_emblem(self) -> Plate? {
 }
 
 pub fn Round.has_hint_left(self) -> Bool {
+  claim result == not (@is_open or hint.all_are_named(@emblem, @hints))
+
   not @is_open and hint.choose(@emblem, @trial, @hints) is not none
 }
 

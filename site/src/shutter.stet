@@ -8,6 +8,8 @@ pub data Shutter { left: Line = 0, right: Line = side - 1, top: Line = 0, bottom
 // The window that has these two cells in opposite corners.
 pub fn Shutter.between(corner: Cell, opposite: Cell) -> Shutter {
   claim result.uncovers(corner) and result.uncovers(opposite)
+  claim result.right - result.left == (corner.column - opposite.column).abs()
+  claim result.bottom - result.top == (corner.row - opposite.row).abs()
 
   Shutter {
     left: min(corner.column, opposite.column),
@@ -21,7 +23,14 @@ pub fn Shutter.uncovers(self, cell: Cell) -> Bool {
   @left <= cell.column <= @right and @top <= cell.row <= @bottom
 }
 
-pub fn Shutter.is_open(self) -> Bool { self == Shutter {} }
+// Only an exposure that covers nothing is let off being a shutter test.
+pub fn Shutter.is_open(self) -> Bool {
+  claim result == every cell: Cell { @uncovers(cell) }
+
+  spec (first, last) = (Cell { column: 0, row: 0 }, Cell { column: side - 1, row: side - 1 })
+  prove if every cell: Cell { @uncovers(cell) } { @uncovers(first) and @uncovers(last) }
+  self == Shutter {}
+}
 
 // Names the window by its corners, as in "B1–D7".
 pub fn Shutter.name(self) -> Text {

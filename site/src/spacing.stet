@@ -28,6 +28,22 @@ pub fn Spacing.describe(self) -> Text {
 // Every spacing that two different cells can have.
 pub const spacings: List<Spacing> = list_spacings()
 
+// A spacing of nothing is only ever found between a cell and itself.
+pub spec fn Spacing.is_real(self) -> Bool { @right != 0 or @down != 0 }
+
+pub proof fn each_is_listed_once() {
+  claim every spacing: Spacing { spacings.has(spacing) == spacing.is_real() }
+  claim spacings.all_distinct(spacing => spacing)
+
+  prove every spacing: Spacing {
+    if spacing.is_real() {
+      spacings[spacing.down * (2 * side - 1) + spacing.right - 1] == spacing
+    }
+  } by {
+    cases spacing.down
+  }
+}
+
 fn list_spacings() -> List<Spacing> {
   var found = List<Spacing>()
   for down in 0..side {

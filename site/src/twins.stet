@@ -1,10 +1,10 @@
 // The proof that an open shutter can't tell a plate from one that's shifted or half-turned. None of
 // this file runs.
 import ./grid { Cell, Move }
-import ./light { Light, count_ends, count_partners, lit_holes }
+import ./light { Light, count_ends, in_window, pairs_apart }
 import ./plate { Plate }
 import ./shutter { Shutter }
-import ./spacing { Spacing }
+import ./spacing { Spacing, spacings }
 
 pub proof fn twins_cast_the_same_light(plate: Plate, other: Plate) {
   require plate.is_twin_of(other)
@@ -23,6 +23,7 @@ pub proof fn twins_cast_the_same_light(plate: Plate, other: Plate) {
   // Neither plate has a hole that's covered.
   open_shutter_lights_every_hole(plate)
   open_shutter_lights_every_hole(other)
+  same_pairs_cast_the_same_light(plate, other, Shutter {})
 }
 
 // The order in which holes were punched makes no difference, behind any shutter.
@@ -31,7 +32,21 @@ pub proof fn same_holes_cast_the_same_light(plate: Plate, other: Plate, shutter:
   claim Light.through(plate, shutter) == Light.through(other, shutter)
 
   same_holes_are_a_reordering(plate, other)
-  reordering_keeps_the_pairs(lit_holes(plate, shutter), lit_holes(other, shutter))
+  reordering_keeps_the_pairs(in_window(plate, shutter), in_window(other, shutter))
+  same_pairs_cast_the_same_light(plate, other, shutter)
+}
+
+proof fn same_pairs_cast_the_same_light(plate: Plate, other: Plate, shutter: Shutter) {
+  require has_same_pairs(in_window(plate, shutter), in_window(other, shutter))
+  claim Light.through(plate, shutter) == Light.through(other, shutter)
+
+  spacing.each_is_listed_once()
+  prove every step in spacings {
+    pairs_apart(in_window(plate, shutter), step) == pairs_apart(in_window(other, shutter), step)
+  } by {
+    light.each_pair_has_two_ends(in_window(plate, shutter), step)
+    light.each_pair_has_two_ends(in_window(other, shutter), step)
+  }
 }
 
 spec fn has_same_pairs(holes: [Cell], others: [Cell]) -> Bool {
@@ -40,7 +55,7 @@ spec fn has_same_pairs(holes: [Cell], others: [Cell]) -> Bool {
 }
 
 proof fn open_shutter_lights_every_hole(plate: Plate) {
-  claim identical(lit_holes(plate, Shutter {}), plate.holes)
+  claim identical(in_window(plate, Shutter {}), plate.holes)
 }
 
 proof fn same_holes_are_a_reordering(plate: Plate, other: Plate) {

@@ -22,9 +22,13 @@ pub type Verdict =
 // has told them apart.
 pub spec fn is_acceptable(trial: Plate, emblem: Plate, exposures: [Exposure]) -> Bool {
   emblem.is_twin_of(trial) and every exposure in exposures {
-    exposure.shutter.is_open()
-      or Light.through(emblem, exposure.shutter) == Light.through(trial, exposure.shutter)
+    exposure.shutter.is_open() or looks_alike(exposure, emblem, trial)
   }
+}
+
+// The claims use this and the code uses `tells_apart`, so that one slip can't change both.
+spec fn looks_alike(exposure: Exposure, emblem: Plate, trial: Plate) -> Bool {
+  Light.through(emblem, exposure.shutter) == Light.through(trial, exposure.shutter)
 }
 
 pub fn judge(trial: Plate, emblem: Plate, exposures: [Exposure]) -> Verdict {
@@ -32,15 +36,21 @@ pub fn judge(trial: Plate, emblem: Plate, exposures: [Exposure]) -> Verdict {
 
   // An answer that disagrees with any picture never opens the gate.
   claim if result == :accepted {
-    every exposure in exposures { not tells_apart(exposure, emblem, trial) }
+    every exposure in exposures { looks_alike(exposure, emblem, trial) }
   }
 
   // The player is only ever sent to look at a picture that really differs.
   claim if result is :misplaced(at) | :contradicted(at) {
-    at < exposures.size and tells_apart(exposures[at], emblem, trial)
+    at < exposures.size and not looks_alike(exposures[at], emblem, trial)
   }
 
   claim if result is :misplaced(at) { not exposures[at].shutter.is_open() }
+
+  // "Right shape!" is said only of a twin, and "no picture shows why" only when none does.
+  claim (result is :accepted | :misplaced(_)) == emblem.is_twin_of(trial)
+  claim if result == :wrong {
+    every exposure in exposures { looks_alike(exposure, emblem, trial) }
+  }
 
   is_twin = emblem.is_twin_of(trial)
   if is_twin {
