@@ -17,6 +17,9 @@ import ./walls { Comparison, EmblemWall, TrialWall }
 // Nobody's progress is erased without their say.
 claim before journey.start_over() { dialog.confirm returned true }
 
+// Apart from that, only a play changes what's saved.
+claim never uses Storage.set except [journey.make, journey.start_over]
+
 view Page() {
   <div class="dark page" style.--beam={lantern.beam.css_color} on.keydown={keys.press(event)}>
     <Skyline/>

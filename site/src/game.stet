@@ -48,15 +48,12 @@ task arrive {
 // Undo mustn't carry a plate over to another gate, or over another tab's work.
 pub fn forget_edits() { @history.clear() }
 
-pub fn expose() {
-  settings = lantern.settings
-  journey.change(round => round.expose(settings))
-}
+pub fn expose() { journey.make(:expose(lantern.settings)) }
 
-pub fn take_hint() { journey.change(round => round.take_hint()) }
+pub fn take_hint() { journey.make(:take_hint) }
 
 pub fn try_gate() {
-  verdict = journey.change(round => round.try_gate())
+  verdict = journey.make(:try_gate) else panic("a try has a verdict")
   @last_try = (@current, verdict)
   @is_celebrating = verdict == :accepted
   if verdict is :misplaced(at) | :contradicted(at) { lantern.set(@current.exposures[at]) }
@@ -69,12 +66,12 @@ pub fn preview(plate: Plate?) { @dragged = plate }
 pub fn set_trial(plate: Plate) {
   if @current.is_open or plate.is_same_as(@current.trial) { return }
   @history.record(@current.trial)
-  journey.change(round => round.set_trial(plate))
+  journey.make(:set_trial(plate))
 }
 
 pub fn undo() {
   var plate = copy @current.trial
-  if @history.undo(edit plate) { journey.change(round => round.set_trial(plate)) }
+  if @history.undo(edit plate) { journey.make(:set_trial(plate)) }
 }
 
 pub fn clear() { set_trial(Plate()) }

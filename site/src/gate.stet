@@ -15,8 +15,16 @@ pub type Gate {
 
 pub fn Gate.new_round(self) -> Round { Round(@emblem, trial: @first_trial) }
 
+pub fn Gate.owns(self, round: Round) -> Bool { round.hides(@emblem) }
+
+// Claims in other files can name the emblem by this, though their code can't.
+pub spec fn Gate.hidden_emblem(self) -> Plate { @emblem }
+
 // An id is a citadel gate's number, or else the seal of a wild gate's emblem.
 pub fn Gate.named(id: Str) -> Gate? {
+  // Each gate is saved under the address that leads to it.
+  claim if result is some(gate) { gate.id == id }
+
   citadel.first_where(gate => gate.id == id) else Gate {
     id,
     title: "A Wild Gate",
@@ -96,11 +104,23 @@ pub const citadel: List<Gate> = [
   },
 ]
 
+pub proof fn no_two_gates_share_an_id() { claim citadel.all_distinct(gate => gate.id) }
+
 // What a careful player might spend, which is about two exposures for every five holes.
 pub fn par(holes: Size) -> Int { max(1, (2 * holes + 2) / 5) }
 
 pub fn stars(round: Round) -> Int {
+  spec spent = round.exposures.size + round.hints.size
+  claim 0 <= result <= 3 and (result > 0) == round.is_open
+  claim (result == 3) == (round.is_open and spent <= par(round.hole_count()))
+  claim (result >= 2) == (round.is_open and spent <= par(round.hole_count()) + 2)
+
   if not round.is_open { return 0 }
   over_par = round.cost() - par(round.hole_count())
   if over_par <= 0 { 3 } else if over_par <= 2 { 2 } else { 1 }
+}
+
+pub proof fn stars_are_final(earlier: Round, later: Round) {
+  require earlier.is_open and later.follows(earlier)
+  claim stars(later) == stars(earlier)
 }

@@ -13,9 +13,9 @@ test "the citadel's gates grow, and none opens for the plate that it starts with
 test "par earns three stars, up to two more earns two, and any opening earns one" {
   (spent, expected) = each((0, 3), (1, 3), (2, 2), (3, 2), (4, 1))
   var round = citadel[0].new_round()
-  for beam in Beam.all[..spent] { round.expose(Exposure { beam, shutter: Shutter {} }) }
+  for beam in Beam.all[..spent] { round.play(:expose(Exposure { beam, shutter: Shutter {} })) }
   expect stars(round) == 0
-  round.set_trial(citadel[0].emblem)
-  _ = round.try_gate()
+  round.play(:set_trial(citadel[0].emblem))
+  round.play(:try_gate)
   expect stars(round) == expected
 }

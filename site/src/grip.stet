@@ -4,8 +4,20 @@ import ./grid { Cell }
 import ./plate { Plate }
 
 pub type Grip { others: Plate, pub readonly at: Cell, fills_in: Bool }
+  // The held hole is never on top of another, where letting go would lose one.
+  claim not @others.has(@at)
 
 pub fn Grip.new(plate: Plate, cell: Cell) -> Grip {
+  claim result.at == cell
+  claim every other: Cell {
+    result.others.has(other) == (plate.has(other) and other != cell)
+  }
+
+  // A tap changes that cell, and no other.
+  claim every other: Cell {
+    result.when_released().has(other) == (plate.has(other) != (other == cell))
+  }
+
   var others = plate
   if plate.has(cell) { others.toggle(cell) }
   Grip { others, at: cell, fills_in: plate.has(cell) }
@@ -13,6 +25,18 @@ pub fn Grip.new(plate: Plate, cell: Cell) -> Grip {
 
 // The hole waits where it is while the pointer passes over another one.
 pub fn Grip.dragged_to(self, cell: Cell) -> Grip {
+  claim identical(result.others, @others)
+    and result.at == if @others.has(cell) { @at } else { cell }
+
+  // Once it has moved, the hole is put down where it's let go.
+  claim if result.at == @at {
+    identical(result, self)
+  } else {
+    every other: Cell {
+      result.when_released().has(other) == (@others.has(other) or other == cell)
+    }
+  }
+
   if cell == @at or @others.has(cell) { return self }
   Grip { ..self, at: cell, fills_in: false }
 }

@@ -1,5 +1,4 @@
 // Which gate the player is at, and their work on every gate, which is kept in the browser.
-import json { Json }
 import random
 import router
 import storage
@@ -8,16 +7,15 @@ import ./game
 import ./gate { Gate, citadel }
 import ./grid
 import ./plate { Plate }
-import ./round { Round }
+import ./progress { Progress }
+import ./round { Play, Round }
 import ./seal
+import ./verdict { Verdict }
 
-data Progress { rounds: Map<Text, Round> = Map() }
-Progress is Json
-
-live progress = storage.slot("progress", Progress {}, on.outside_change: game.forget_edits())
+live progress = storage.slot("progress", Progress(), on.outside_change: game.forget_edits())
 
 // An address that names no gate shows the first one that was still shut when the page opened.
-var home = shut_gates().first() else citadel[0]
+var home = @progress.value.first_shut(citadel) else citadel[0]
 
 live asked_for = router.query("gate")
 pub live here = Gate.named(@asked_for else "") else @home
@@ -37,20 +35,17 @@ pub fn go_to_wild_gate(holes: Size) {
 }
 
 pub fn start_over() {
-  @progress.set(Progress {})
+  @progress.set(Progress())
   game.forget_edits()
   router.push("?gate={citadel[0].id}")
 }
 
-pub fn round_at(gate: Gate) -> Round { @progress.value.rounds.get(gate.id) else gate.new_round() }
+pub fn round_at(gate: Gate) -> Round { @progress.value.round_at(gate) }
 
-fn shut_gates() -> List<Gate> { citadel.filter(gate => not round_at(gate).is_open) }
+pub live next_gate = @progress.value.next_gate(@here)
 
-// The next gate inward that's still shut, or else the first that was skipped.
-pub live next_gate = shut_gates().first_where(gate => gate.id > @here.id) else shut_gates().first()
-
-// Makes a change to the round at this gate, and saves it.
-pub fn change<R: Owned>(make_change: pure fn(edit Round) -> R) -> R {
+// Makes a play at this gate, and saves it. Returns the verdict, if it was a try.
+pub fn make(play: Play) -> ignorable Verdict? {
   gate = @here
-  @progress.change(it => make_change(edit it.rounds.get_or_insert(gate.id, gate.new_round())))
+  @progress.change(it => it.play(gate, play))
 }

@@ -47,6 +47,27 @@ test "a saved hint that isn't true is never shown" {
   expect tab.count(css(".hints li")) == 0
 }
 
+test "a round that's saved under another gate is ignored, and the other gates keep theirs" {
+  tab = open_tab("/?gate=2")
+  tab.click("Expose")
+  tab.click("Gate 1, 0 stars")
+  tab.click("Take a hint")
+  punch(tab, "D5 F3")
+  tab.click("Try it in the gate")
+  saved = tab.stored(:local, "progress") else panic("the round wasn't saved")
+  expect saved.contains(`"1":`)
+  tab.store(:local, "progress", saved.replace(`"1":`, `"9":`))
+  tab.visit("/?gate=9")
+  expect tab.is_visible("0 of 13 holes") and tab.is_visible("Gate 9, 0 stars")
+  expect tab.count(css(".hints li")) == 0
+
+  tab.click("Take a hint")
+  tab.reload()
+  expect tab.texts(css(".hints li strong")) == ["6 right"] and tab.is_visible("0 of 13 holes")
+  tab.click("Gate 2, 0 stars")
+  expect tab.texts(css(".brief dd")) == ["1", "0", "1"]
+}
+
 test "the game goes on when nothing can be saved" {
   tab = open_blank_tab()
   tab.set_storage_full(true)

@@ -1,10 +1,12 @@
 // One player's work on one gate. The emblem is private to this file, so the rest of the page learns
 // about it only through what the player has paid for.
 import json { Json }
+import ./grid { Cell, Move }
 import ./hint
 import ./light { Light }
 import ./plate { Plate }
 import ./spacing { Spacing }
+import ./twins
 import ./verdict { Exposure, Verdict, judge }
 
 pub type Round {
@@ -65,13 +67,20 @@ pub fn Round.new(emblem: Plate, trial: Plate = Plate()) -> Round {
   Round { emblem, trial }
 }
 
+// Whether this round's emblem has just those holes.
+pub fn Round.hides(self, plate: Plate) -> Bool {
+  claim result == every cell: Cell { @emblem.holes.has(cell) == plate.holes.has(cell) }
+
+  @emblem.is_same_as(plate)
+}
+
 pub fn Round.hole_count(self) -> Size { @emblem.holes.size }
 
 // A hint costs as much as an exposure.
 pub fn Round.cost(self) -> Int { @exposures.size + @hints.size }
 
 // Takes a picture, unless it has been taken already or the gate is open.
-pub fn Round.expose(edit self, exposure: Exposure) {
+fn Round.expose(edit self, exposure: Exposure) {
   spec is_new = not old @is_open and not old @exposures.has(exposure)
   claim if is_new {
     identical(self, Round { ..old self, exposures: old @exposures + [exposure] })
@@ -106,7 +115,7 @@ pub fn Round.has_hint_left(self) -> Bool {
   not @is_open and hint.choose(@emblem, @trial, @hints) is not none
 }
 
-pub fn Round.take_hint(edit self) {
+fn Round.take_hint(edit self) {
   claim identical(self, Round { ..old self, hints: @hints })
   claim @hints.size == old @hints.size + Int(old @has_hint_left())
   claim @cost() == old @cost() + Int(old @has_hint_left())
@@ -132,14 +141,14 @@ pub fn Round.looks_right(self) -> Bool {
 }
 
 // The plate that opened a gate stays in it.
-pub fn Round.set_trial(edit self, trial: Plate) {
+fn Round.set_trial(edit self, trial: Plate) {
   claim identical(self, if old @is_open { old self } else { Round { ..old self, trial } })
 
   if not @is_open { @trial = trial }
 }
 
 // Trying costs nothing, and changes nothing unless the gate opens.
-pub fn Round.try_gate(edit self) -> Verdict {
+fn Round.try_gate(edit self) -> Verdict {
   claim @is_open == verdict.is_acceptable(@trial, @emblem, @exposures)
   claim @is_open == (result == :accepted)
   claim identical(self, Round { ..old self, is_open: @is_open })
@@ -147,4 +156,52 @@ pub fn Round.try_gate(edit self) -> Verdict {
   found = judge(@trial, @emblem, @exposures)
   @is_open = found == :accepted
   found
+}
+
+// All that a player can do to a round.
+pub type Play = expose(Exposure) | take_hint | set_trial(Plate) | try_gate
+
+// Returns the verdict, if the play was a try.
+pub fn Round.play(edit self, play: Play) -> ignorable Verdict? {
+  claim @shows(play, old self)
+
+  match play {
+    :expose(exposure) => @expose(exposure)
+    :take_hint => @take_hint()
+    :set_trial(trial) => @set_trial(trial)
+    :try_gate => return @try_gate()
+  }
+
+  none
+}
+
+// The play has had its effect, and no other. An open gate takes no more plays.
+pub spec fn Round.shows(self, play: Play, before: Round) -> Bool {
+  if before.is_open { return identical(self, before) }
+  match play {
+    :expose(exposure) => @exposures.has(exposure)
+      and @cost() == before.cost() + Int(not before.exposures.has(exposure))
+      and identical(self, Round { ..before, exposures: @exposures })
+    :take_hint => @cost() == before.cost() + Int(before.has_hint_left())
+      and identical(self, Round { ..before, hints: @hints })
+    :set_trial(trial) => identical(self, Round { ..before, trial })
+    :try_gate => identical(self, Round { ..before, is_open: @is_open })
+  }
+}
+
+// The order in which the emblem's holes were saved makes no difference to a try.
+pub proof fn Round.is_judged_by(self, emblem: Plate) {
+  require @hides(emblem)
+  claim verdict.is_acceptable(@trial, @emblem, @exposures)
+    == verdict.is_acceptable(@trial, emblem, @exposures)
+
+  prove every move: Move {
+    @emblem.lands_on(@trial, move) == emblem.lands_on(@trial, move)
+  }
+
+  prove every exposure in @exposures {
+    Light.through(@emblem, exposure.shutter) == Light.through(emblem, exposure.shutter)
+  } by {
+    twins.same_holes_cast_the_same_light(@emblem, emblem, exposure.shutter)
+  }
 }

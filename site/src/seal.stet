@@ -22,6 +22,9 @@ pub fn write(emblem: Plate) -> Text {
 // Returns none unless `write` gives that very word. The grid needs only 49 of the 64 bits, so a
 // mistyped word is almost never another emblem's.
 pub fn read(word: Str) -> Plate? {
+  // An emblem has only one address, so respelling it gives no second try at a score.
+  claim if result is some(emblem) { write(emblem) == word and emblem.holes.size >= 2 }
+
   var scrambled: u64 = 0
   for mark in word.bytes { scrambled = (scrambled <<% 4) | u64(try mark.to_digit(16)) }
   bits = scrambled *% unscramble
@@ -36,6 +39,16 @@ pub fn read(word: Str) -> Plate? {
 test "an emblem reads back from its seal" (holes: List<grid.Cell>) {
   emblem = Plate(holes)
   expect (read(write(emblem))?.is_same_as(emblem) else false) == (emblem.holes.size >= 2)
+}
+
+// These were worked out apart from this code. A round trip wouldn't notice if both halves changed.
+test "a link that has been sent keeps its emblem" {
+  (word, drawing) = each(
+    ("2c15e81951e98155", "o.....o"),
+    ("5fe70cb85b8a8c2a", ".o ...o o .....o ..o ....o ......o"),
+    ("59f2864680b583eb", "ooooooo ".repeat(7)),
+  )
+  expect read(word) == Plate.drawn(drawing) and write(Plate.drawn(drawing)) == word
 }
 
 test "a seal that's cut short, added to or mistyped is refused" {

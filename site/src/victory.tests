@@ -43,6 +43,21 @@ test "once a gate is open its light is free, and its score stays as it was" {
   expect tab.is_visible("The Twins") and punched(tab) == ["C4", "F4"]
 }
 
+test "an open wild gate leads on to the first gate that's still shut, whatever its seal" {
+  (word, answer) = each(("2c15e81951e98155", "A1 G1"), ("7c1e5fb6a93ad015", "A1 D2"))
+  tab = open_tab("/?gate={word}")
+  punch(tab, answer)
+  tab.click("Try it in the gate")
+  tab.click("Stay and play with the light")
+  expect tab.texts(css(".brief a")) == ["On to The Outer Gate"]
+
+  tab.click(css(".brief a"))
+  punch(tab, "D5 F3")
+  tab.click("Try it in the gate")
+  tab.visit("/?gate={word}")
+  expect tab.texts(css(".brief a")) == ["On to The Leaning Gate"]
+}
+
 test "the whole citadel can be opened" {
   set_time_limit(2m)
   tab = open_tab("/")
