@@ -21,3 +21,14 @@ test "starting over asks first, and then forgets everything" {
   expect tab.texts(css(".brief dd")) == ["0", "0", "1"] and tab.count(role(:dialog)) == 0
   expect punched(tab) == ["C3", "D5"] and tab.is_disabled("Undo")
 }
+
+test "starting over forgets the other gates too, in every tab, and goes back to the first" {
+  (tab, other) = (open_tab("/?gate=3"), open_tab("/?gate=2c15e81951e98155"))
+  for button in ["Expose", "A1"] { other.click(button) }
+  for button in ["Expose", "How to play", "Start over…", "Forget it all"] { tab.click(button) }
+  expect tab.texts(css(".brief h2")) == ["The Outer Gate"]
+  tab.back()
+  expect tab.texts(css(".brief h2, .brief dd")) == ["The Archers’ Gate", "0", "0", "1"]
+  expect other.texts(css(".brief dd")) == ["0", "0", "1"]
+  expect punched(other) == [] and other.is_disabled("Undo")
+}

@@ -47,6 +47,19 @@ test "a saved hint that isn't true is never shown" {
   expect tab.count(css(".hints li")) == 0
 }
 
+test "a damaged save shuts every gate, and its text is kept" {
+  tab = open_tab("/?gate=2")
+  tab.click("Expose")
+  damaged = (tab.stored(:local, "progress") else panic("nothing was saved")) + "]"
+  tab.store(:local, "progress", damaged)
+  tab.reload()
+  expect tab.texts(css(".brief dd")) == ["0", "0", "1"]
+  tab.click("Take a hint")
+  tab.reload()
+  expect tab.texts(css(".brief dd")) == ["0", "1", "1"]
+  expect tab.stored(:local, "progress.unread") == damaged
+}
+
 test "a round that's saved under another gate is ignored, and the other gates keep theirs" {
   tab = open_tab("/?gate=2")
   tab.click("Expose")

@@ -1,3 +1,4 @@
+import json
 import ./gate { Gate, citadel }
 import ./grid { Cell }
 import ./plate { Plate }
@@ -42,4 +43,48 @@ test "a gate leads inward past those that are open, and then back to one that wa
 test "every wild gate leads to the first that's shut" (cells: List<Cell>) {
   emblem = Plate(cells + Plate.drawn("oo").holes)
   expect next_from(seal.write(emblem), [1, 3]) == "2"
+}
+
+// Gate 1 opened with a shifted plate, after a hint and a shutter test that lit both holes of each.
+const old_save = `{"rounds":{"1":{"emblem":{"holes":[{"column":2,"row":3},{"column":5,"row":3}]},`
+  + `"trial":{"holes":[{"column":1,"row":2},{"column":4,"row":2}]},`
+  + `"exposures":[{"beam":"ruby","shutter":{"left":1,"right":6,"top":0,"bottom":5}}],`
+  + `"hints":[{"right":3,"down":0}],"is_open":true}}}`
+
+fn read_edited(from: Str, to: Str) -> Progress? {
+  expect old_save.contains(from)
+  json.try_decode<Progress>(old_save.replace(from, to))
+}
+
+test "a save from the first version still reads, in whatever order its emblem's holes are" {
+  holes = `{"column":2,"row":3},{"column":5,"row":3}`
+  progress = read_edited(holes, each(holes, `{"column":5,"row":3},{"column":2,"row":3}`))
+    else panic("it wasn't read")
+  round = progress.round_at(citadel[0])
+  expect round.is_open and round.cost() == 2 and round.trial == Plate.drawn(". . .o..o")
+}
+
+test "a save that breaks a rule isn't read" {
+  (hint, hole) = (`{"right":3,"down":0}`, `{"column":4,"row":2}`)
+  exposure = `{"beam":"ruby","shutter":{"left":1,"right":6,"top":0,"bottom":5}}`
+  (from, to) = each(
+    (hint, `{"right":2,"down":0}`),
+    (hint, `{"right":0,"down":0}`),
+    (hint, "{hint},{hint}"),
+    (exposure, "{exposure},{exposure}"),
+    (hole, "{hole},{hole}"),
+    (`"row":2`, `"row":2.5`),
+    (`"row":2`, `"row":-1`),
+    // With either of these, the gate would stand open for a plate that it refuses.
+    (hole, `{"column":3,"row":2}`),
+    (`"left":1`, `"left":2`),
+  )
+  expect read_edited(from, to) is none
+}
+
+test "a round counts at no other gate, even one with as many holes, or its emblem shifted" {
+  id = each("2", "9", seal.write(Plate.drawn("o..o")))
+  gate = Gate.named(id) else panic("there's no such gate")
+  progress = read_edited(`"1":`, "\"{id}\":") else panic("it wasn't read")
+  expect progress.round_at(gate) == gate.new_round()
 }
