@@ -25,4 +25,5 @@ test "a hint's sketch leans the way that its words say" {
   expect tab.texts(css(".hints li strong")) == ["2 left, 4 down"]
   (upper, lower) = (css(".hints circle[cy='-4']"), css(".hints circle[cy='4']"))
   expect tab.attribute(upper, "cx") == "2" and tab.attribute(lower, "cx") == "-2"
+  expect tab.attribute(css(".hints li path"), "d") == "M 2 -4 H -2 V 4"
 }

@@ -48,3 +48,12 @@ pub fn sample(tab: BrowserTab, canvas: Str) -> List<TestColor> {
     i => color_in(tab, canvas, 0.2 + 0.053 * F64(i), 0.25 + 0.043 * F64(i * 5 % 12)),
   )
 }
+
+// Whether a picture in jade or moonlight has the stripes of E2 and C6, the second gate's emblem. An
+// eighth of an order to the right and a sixteenth down, their waves are in step. As far to the
+// left, they cancel. The wall is 3 orders wide.
+pub fn has_leaning_stripes(tab: BrowserTab, canvas: Str) -> Bool {
+  (across, down) = (1.0 / 24.0, 0.5 + 1.0 / 48.0)
+  color_in(tab, canvas, 0.5 + across, down).g > 200
+    and color_in(tab, canvas, 0.5 - across, down).g < 110
+}

@@ -62,3 +62,21 @@ expect Spacing.between(Cell { column: 1, row: 5 }, Cell { column: 4, row: 3 })
 
 expect Spacing { right: -3, down: 2 }.describe() == "3 left, 2 down"
 expect Spacing { right: 0, down: 2 }.describe() == "2 down"
+
+test "following a spacing's words leads from one cell to the other" {
+  step = each(spacings)
+  var right = 0, down = 0
+  for part in step.describe().split_text(", ") {
+    (count, way) = part.cut(' ')
+    cells = count.to_int() else panic("there's no number")
+    expect cells > 0
+    match way else "" {
+      "left" => right -= cells
+      "right" => right += cells
+      "down" => down += cells
+      else => panic("there's no direction")
+    }
+  }
+
+  expect (right, down) == (step.right, step.down)
+}

@@ -1,5 +1,5 @@
 import test_tabs { css, open_tab, role }
-import ./player { punch }
+import ./player { has_leaning_stripes, punch }
 
 with test_tabs
 
@@ -33,6 +33,14 @@ test "a friend can open a forged emblem from its link" {
   expect friend.attribute(css(".victory .figure"), "aria-label") == "The emblem: A1, C2, B6"
   friend.click("Find another wild gate")
   expect friend.is_visible("0 of 3 holes") and friend.count(role(:dialog)) == 0
+}
+
+test "the forge shows the light of the emblem that's being made" {
+  tab = open_tab("/")
+  for button in ["Forge your own", "Start afresh", css("#forged-E2")] { tab.click(button) }
+  expect not has_leaning_stripes(tab, css(".forge canvas"))
+  tab.click(css("#forged-C6"))
+  expect has_leaning_stripes(tab, css(".forge canvas"))
 }
 
 test "a broken link says so" {

@@ -24,6 +24,10 @@ test "an opened gate shows its emblem and what it cost, and leads on to the next
   middle = color_in(tab, css(".victory canvas"), 0.5, 0.5)
   expect middle.r > 240 and middle.g > 240 and middle.b > 240
 
+  // The gate and the heading behind the dialog say the same.
+  expect tab.attribute(css(".gate-panel .figure"), "aria-label") == "The emblem: D2, B5, F5"
+  expect tab.count(css(".victory .earned")) == 2 and tab.count(css(".brief .earned")) == 2
+
   tab.click(css(".victory a", text: "On to The Windward Gate"))
   expect tab.texts(css(".brief h2")) == ["The Windward Gate"] and tab.count(role(:dialog)) == 0
 }

@@ -1,5 +1,5 @@
 import test_tabs { css, open_tab, role, wait }
-import ./player { color_in, emblem_wall, punch, sample, trial_wall }
+import ./player { color_in, emblem_wall, has_leaning_stripes, punch, sample, trial_wall }
 
 with test_tabs
 
@@ -32,6 +32,49 @@ test "the two walls show the same pixels once the plate is the emblem's twin" {
   tab.click("Expose")
   expect sample(tab, emblem_wall()) == sample(tab, trial_wall())
   expect color_in(tab, trial_wall(), 0.5 + 1.0 / 18.0, 0.5).g > 200
+}
+
+test "both walls and their rulers follow the beam" {
+  tab = open_tab("/")
+  punch(tab, "D5 F3")
+  for beam in ["Ruby", "Amber", "Sapphire"] {
+    tab.click(beam)
+    tab.click("Expose")
+    expect sample(tab, emblem_wall()) == sample(tab, trial_wall())
+    expect tab.attribute(css(".emblem-wall .ruler path:last-child"), "d")
+      == tab.attribute(css(".trial-wall .ruler path:last-child"), "d")
+  }
+}
+
+test "slanted stripes lean the right way on the wall, in the album and in moonlight" {
+  tab = open_tab("/?gate=2")
+  tab.click("Expose")
+  expect has_leaning_stripes(tab, emblem_wall()) and has_leaning_stripes(tab, css(".print canvas"))
+
+  // A mirror image leans the other way.
+  punch(tab, "C2 E6")
+  expect not has_leaning_stripes(tab, trial_wall())
+  punch(tab, "E6 A6")
+  expect has_leaning_stripes(tab, trial_wall())
+  tab.click("Try it in the gate")
+  wait(10s)
+  expect has_leaning_stripes(tab, css(".victory canvas"))
+}
+
+test "until something is paid for, the page is the same for any emblem of that many holes" {
+  var screens = List<List<Text>>()
+  for word in ["2c15e81951e98155", "7c1e5fb6a93ad015"] {
+    tab = open_tab("/?gate={word}")
+
+    // The first of these emblems is A1 and G1, so this plate has its spacing and both its holes.
+    punch(tab, "A1 G1 C5")
+    tab.type("Bottom blade", "1")
+    tab.click("Try it in the gate")
+    expect tab.is_visible("3 of 2 holes")
+    screens.push(tab.screen().replace(word, "").lines().map(line => Text(line)))
+  }
+
+  expect screens[0] == screens[1]
 }
 
 test "the gauge follows the plate" {
