@@ -21,3 +21,14 @@ test "each exposure is kept and scored with its own shutter, and goes back on th
   tab.click(css(".album li:first-child button"))
   expect sample(tab, emblem_wall()) == first and tab.count(css(".print")) == 2
 }
+
+test "a long round keeps and counts every exposure" {
+  tab = open_tab("/?gate=9")
+  for line in 1..=3 {
+    tab.type("Left blade", "{line}")
+    for key in "lclclclc".chars { tab.press("{key}") }
+  }
+
+  tab.reload()
+  expect tab.count(css(".print")) == 12 and tab.texts(css(".brief dd")) == ["12", "0", "5"]
+}

@@ -19,3 +19,5 @@ test "par earns three stars, up to two more earns two, and any opening earns one
   round.play(:try_gate)
   expect stars(round) == expected
 }
+
+test "par keeps growing for the largest forged emblems" { expect par(20) == 8 and par(49) == 20 }

@@ -1,5 +1,5 @@
 import test_tabs { css, open_blank_tab, open_tab }
-import ./player { drag, middle_of, plate, point_at_cell, punched }
+import ./player { drag, gate_face, middle_of, plate, point_at_cell, punched }
 
 with test_tabs
 
@@ -40,6 +40,21 @@ test "the keyboard moves over the plate, stops at its edge and punches" {
   tab.focus("B1")
   for key in ["left", "left", "down", "space"] { tab.press(key) }
   expect tab.is_focused("A2") and punched(tab) == ["A2", "C3", "D5"]
+  for key in ["right", "right", "up", "up"] { tab.press(key) }
+  expect tab.is_focused("C1")
+}
+
+test "the right button neither punches the plate nor moves the shutter" {
+  tab = open_tab("/")
+  tab.right_click("A1")
+  tab.right_click(gate_face())
+  expect punched(tab) == ["C3", "D5"] and tab.is_visible("Drag over the ice to close the shutter.")
+}
+
+test "a hole that's dragged back to where it was leaves nothing to undo" {
+  tab = open_tab("/")
+  drag(tab, plate(), ["C3", "C4", "C3"])
+  expect punched(tab) == ["C3", "D5"] and tab.is_disabled("Undo")
 }
 
 test "the light follows a hole while it's held, and a drag ends if the gate changes under it" {

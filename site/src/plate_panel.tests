@@ -31,6 +31,17 @@ test "a wrong plate is refused with a reason, which goes when the plate changes"
   expect not tab.has_text(css(".plate-panel"), "shut")
 }
 
+test "a refusal goes when a new picture is taken, or at another gate" {
+  tab = open_tab("/?gate=2")
+  punch(tab, "C3 D5")
+  tab.click("Try it in the gate")
+  expect tab.has_text(css(".plate-panel"), "no picture shows why yet")
+
+  // The first gate starts with this same plate.
+  tab.click(each("Expose", "Gate 1, 0 stars"))
+  expect not tab.has_text(css(".plate-panel"), "no picture shows why yet")
+}
+
 test "a plate with too few holes is told so, and not to take an exposure" {
   tab = open_tab("/?gate=3")
   tab.click("A1")

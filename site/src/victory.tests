@@ -47,6 +47,15 @@ test "once a gate is open its light is free, and its score stays as it was" {
   expect tab.is_visible("The Twins") and punched(tab) == ["C4", "F4"]
 }
 
+test "going back to an open gate doesn't celebrate it again" {
+  tab = open_tab("/")
+  punch(tab, "D5 F3")
+  tab.click("Try it in the gate")
+  tab.click(css(".victory a"))
+  tab.back()
+  expect tab.texts(css(".brief h2")) == ["The Outer Gate"] and tab.count(role(:dialog)) == 0
+}
+
 test "an open wild gate leads on to the first gate that's still shut, whatever its seal" {
   (word, answer) = each(("2c15e81951e98155", "A1 G1"), ("7c1e5fb6a93ad015", "A1 D2"))
   tab = open_tab("/?gate={word}")
@@ -79,4 +88,8 @@ test "the whole citadel can be opened" {
   }
 
   expect tab.is_visible("The whole citadel is alight, with 26 of its 27 stars.")
+
+  // With no gate left to open, the page starts at the first and leads nowhere.
+  tab.visit("/")
+  expect tab.texts(css(".brief h2")) == ["The Outer Gate"] and tab.count(css(".brief a")) == 0
 }
