@@ -20,7 +20,11 @@ pub fn Light.through(plate: Plate, shutter: Shutter) -> Light {
   }
 
   lit = lit_holes(plate, shutter)
+
+  // The shutter passes the holes that the claims count.
   prove identical(lit, in_window(plate, shutter))
+
+  // No listed spacing is zero, which would pair a hole with itself.
   proof spacing.each_is_listed_once()
   Light { holes: lit.size, pairs: spacings.map(spacing => count_pairs(lit, spacing)) }
 }
@@ -54,8 +58,8 @@ pub fn count_partners(hole: Cell, holes: [Cell], spacing: Spacing) -> Int {
   holes.count(other => Spacing.between(hole, other) == spacing)
 }
 
-// From here on nothing runs. These say what a light is, and call none of the code above, so that a
-// slip there can't change the claims too.
+// From here on nothing runs. The spec functions below say what a light is, and call none of the
+// code above, so that a slip there can't change the claims too.
 pub spec fn in_window(plate: Plate, shutter: Shutter) -> [Cell] {
   plate.holes.filter(hole => {
     shutter.left <= hole.column <= shutter.right and shutter.top <= hole.row <= shutter.bottom

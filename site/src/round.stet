@@ -1,7 +1,7 @@
 // One player's work on one gate. The emblem is private to this file, so the rest of the page learns
 // about it only through what the player has paid for.
 import json { Json }
-import ./grid { Cell, Move }
+import ./grid { Cell }
 import ./hint
 import ./light { Light }
 import ./plate { Plate }
@@ -194,10 +194,6 @@ pub proof fn Round.is_judged_by(self, emblem: Plate) {
   require @hides(emblem)
   claim verdict.is_acceptable(@trial, @emblem, @exposures)
     == verdict.is_acceptable(@trial, emblem, @exposures)
-
-  prove every move: Move {
-    @emblem.lands_on(@trial, move) == emblem.lands_on(@trial, move)
-  }
 
   prove every exposure in @exposures {
     Light.through(@emblem, exposure.shutter) == Light.through(emblem, exposure.shutter)

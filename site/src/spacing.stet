@@ -39,8 +39,6 @@ pub proof fn each_is_listed_once() {
     if spacing.is_real() {
       spacings[spacing.down * (2 * side - 1) + spacing.right - 1] == spacing
     }
-  } by {
-    cases spacing.down
   }
 }
 

@@ -15,14 +15,12 @@ pub proof fn twins_cast_the_same_light(plate: Plate, other: Plate) {
   } by {
     if plate.moved(move) is some(moved) and moved.is_same_as(other) {
       moving_keeps_the_pairs(plate.holes, moved.holes, move)
-      same_holes_are_a_reordering(moved, other)
       reordering_keeps_the_pairs(moved.holes, other.holes)
     }
   }
 
-  // Neither plate has a hole that's covered.
+  // With the shutter open, the lit holes are all the holes.
   open_shutter_lights_every_hole(plate)
-  open_shutter_lights_every_hole(other)
   same_pairs_cast_the_same_light(plate, other, Shutter {})
 }
 
@@ -44,6 +42,7 @@ proof fn same_pairs_cast_the_same_light(plate: Plate, other: Plate, shutter: Shu
   prove every step in spacings {
     pairs_apart(in_window(plate, shutter), step) == pairs_apart(in_window(other, shutter), step)
   } by {
+    // On each plate, the pairs are half of their ends.
     light.each_pair_has_two_ends(in_window(plate, shutter), step)
     light.each_pair_has_two_ends(in_window(other, shutter), step)
   }
