@@ -40,6 +40,10 @@ pub fn Progress.play(edit self, gate: Gate, play: Play) -> Verdict? {
   // A try is judged against this gate's own emblem, by every picture that was taken here.
   claim (result is none) == (play != :try_gate)
   claim if result is some(found) {
+    found == verdict.judge(before.trial, gate.hidden_emblem(), before.exposures)
+  }
+
+  claim if result is some(found) {
     (found == :accepted) == @round_at(gate).is_open
       and @round_at(gate).is_open
         == verdict.is_acceptable(before.trial, gate.hidden_emblem(), before.exposures)

@@ -151,6 +151,7 @@ fn Round.set_trial(edit self, trial: Plate) {
 fn Round.try_gate(edit self) -> Verdict {
   claim @is_open == verdict.is_acceptable(@trial, @emblem, @exposures)
   claim @is_open == (result == :accepted)
+  claim result == judge(@trial, @emblem, @exposures)
   claim identical(self, Round { ..old self, is_open: @is_open })
 
   found = judge(@trial, @emblem, @exposures)
@@ -192,8 +193,7 @@ pub spec fn Round.shows(self, play: Play, before: Round) -> Bool {
 // The order in which the emblem's holes were saved makes no difference to a try.
 pub proof fn Round.is_judged_by(self, emblem: Plate) {
   require @hides(emblem)
-  claim verdict.is_acceptable(@trial, @emblem, @exposures)
-    == verdict.is_acceptable(@trial, emblem, @exposures)
+  claim judge(@trial, @emblem, @exposures) == judge(@trial, emblem, @exposures)
 
   prove every exposure in @exposures {
     Light.through(@emblem, exposure.shutter) == Light.through(emblem, exposure.shutter)
