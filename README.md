@@ -28,9 +28,9 @@ that's anywhere else. It's proved that no cell is punched twice.
 
 **Both plates use the same wave calculation.** There's only one, which takes a plate and a shutter.
 It counts the lit holes and their spacings in whole numbers, so lights are compared exactly. It's
-proved that the emblem's light comes from it. That the page gives it your plate with the same
-shutter is tested, and so are the counts. The brightness on the wall is only tested, against a
-textbook sum of waves, on generated plates.
+proved that those counts are right, that no spacing is left out, and that the emblem's light comes
+from them. That the page gives your plate the same beam and shutter is only tested. So is the
+brightness on the wall, against a textbook sum of waves, on generated plates.
 
 **Shifted or half-turned answers are accepted until a shutter test has told them apart.** These are
 proved, for every emblem, answer and list of exposures:
@@ -38,16 +38,44 @@ proved, for every emblem, answer and list of exposures:
 - An answer is accepted exactly when it's the emblem, shifted, half-turned, both or neither, and it
   casts the emblem's light in every exposure that used the shutter.
 - An exposure with the shutter open can never tell such an answer from the emblem.
-- The emblem itself is never refused, and an answer whose light differs in any exposure always is.
-- When a refusal comes with an exposure, the two lights really differ in that one.
+- The emblem itself is never refused. An answer whose light differs in any exposure always is,
+  whatever is played afterward.
+- When a refusal comes with an exposure, the two lights really differ in that one. When it doesn't,
+  they differ in none. It calls the shape right only if it is.
 
 **Hints name only a spacing that really occurs between two hidden holes.** That's proved of every
-hint in a round, and is checked again when a saved round is read. A hint's words and its sketch are
-only tested, as is that hints don't run out early.
+hint at a gate, against that gate's own emblem, whatever has been saved. It's also proved that hints
+don't run out until every spacing has been named. A hint's words and its sketch are only tested.
 
-It's also proved that no exposure or hint is recorded twice, that a shut gate gives out the emblem's
-light only for settings that have been exposed, and that "Start over" runs only after a yes. The
-gauge, the stars, links, saving, and all that the page draws and does with a pointer are only tested.
+**What's been paid for stays paid for.** A play is an exposure, a hint, a change to the plate or a
+try. These are proved of every play, at every gate:
+
+- A new exposure or hint costs one, and nothing else costs anything. None is recorded twice.
+- No play takes back an exposure or a hint, swaps the emblem, or touches another gate.
+- A shut gate gives out the emblem's light only for settings that have been exposed. It gives out
+  the emblem itself only once it's open, and after that no play changes it or its stars.
+- An open gate earns three stars at par or better, two at up to two over, and otherwise one. The par
+  itself is only tested.
+
+It's also proved that "On to …" chooses the gate that's described below, that a tap changes just
+its own cell, that a dragged hole never lands on another, and that "Start over" runs only after a
+yes.
+
+### Where the proofs stop
+
+They cover the rules and the saved progress, up to progress.stet. The compiler checks that the page
+saves only through `journey.make` and `journey.start_over`, and that it can't start or play a round
+outside the save. Those two functions are only tested, and so is all that's above them: which play a
+button makes and at which gate, Undo, the gauge, the wording, and all that the page draws and does
+with a pointer. One test plays the page at random in two tabs, beside a plain model of the rules.
+
+That a link reads back as its emblem is only tested, as is that links and saves from the first
+version still work.
+
+A save is checked at run time, as it's read. It counts as damaged if it has a hole off the grid, a
+false hint, anything recorded twice, or a gate that stands open for a plate that it refuses. An edit
+that keeps to those rules, such as deleting an exposure, isn't noticed. Nor does the browser lock
+the save, so if two tabs play within a few milliseconds, one play may be lost.
 
 ## Where the brief was silent
 
@@ -59,6 +87,10 @@ gauge, the stars, links, saving, and all that the page draws and does with a poi
 - The number of holes is given, and so is the number that each picture lights.
 - A gate's score is final once it opens, since you then know its answer. "Start over" forgets every
   gate at once. So does a save that has been damaged, though the browser keeps a copy of its text.
+- A saved round counts only at a gate that has its emblem. Any other gate that it's saved under
+  starts afresh, and the rest keep their progress.
+- An open gate leads on to the next one inward that's still shut, or else to the first that is. A
+  wild gate always leads to the first.
 - The emblem is hidden from a player, but not from someone who reads the page's code or storage.
 
 ## The code
@@ -71,7 +103,8 @@ It's all in site/src, with each file's tests and styles beside it.
 | twins | The proof that an open shutter can't see a shift or a half turn |
 | beam, wave, film, likeness | From a light to pixels, and to the gauge |
 | gate, seal, grip | The gates and their par, the links, and what a press on a plate means |
-| journey, game, lantern, keys | The state, and what's saved |
+| progress | What's saved, and which gate comes next, with their claims |
+| journey, game, lantern, keys | The state |
 | sky, towers, frost | The scenery, painted on canvases |
 | app and the rest | The views |
 
