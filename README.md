@@ -64,8 +64,8 @@ yes.
 ### Where the proofs stop
 
 They cover the rules and the saved progress, up to progress.stet. The compiler checks that the page
-saves only through `journey.make` and `journey.start_over`, and that it can't start or play a round
-outside the save. Those two functions are only tested, and so is all that's above them: which play a
+saves only through `journey.make` and `journey.start_over`, and that no view can play a round in any
+other way. Those two functions are only tested, and so is all that's above them: which play a
 button makes and at which gate, Undo, the gauge, the wording, and all that the page draws and does
 with a pointer. One test plays the page at random in two tabs, beside a plain model of the rules.
 
@@ -90,7 +90,7 @@ the save, so if two tabs play within a few milliseconds, one play may be lost.
 - A saved round counts only at a gate that has its emblem. Any other gate that it's saved under
   starts afresh, and the rest keep their progress.
 - An open gate leads on to the next one inward that's still shut, or else to the first that is. A
-  wild gate always leads to the first.
+  wild gate always leads to the first that's shut.
 - The emblem is hidden from a player, but not from someone who reads the page's code or storage.
 
 ## The code
