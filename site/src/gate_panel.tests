@@ -54,3 +54,10 @@ test "the emblem's wall is lit only for settings that have been exposed" {
   tab.click("Jade")
   expect tab.is_visible(emblem_wall())
 }
+
+test "the down arrow lowers the top blade" {
+  tab = open_tab("/")
+  tab.type("Top blade", "3")
+  tab.press_in("Top blade", "down")
+  expect tab.is_visible("Uncovered: A4–G7")
+}
