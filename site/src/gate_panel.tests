@@ -1,4 +1,4 @@
-import test_tabs { css, open_blank_tab, open_tab, wait }
+import test_tabs { BrowserTab, css, open_blank_tab, open_tab, wait }
 import ./player { drag, emblem_wall, gate_face, middle_of }
 
 with test_tabs
@@ -60,4 +60,36 @@ test "the down arrow lowers the top blade" {
   tab.type("Top blade", "3")
   tab.press_in("Top blade", "down")
   expect tab.is_visible("Uncovered: A4–G7")
+}
+
+fn close_in(tab: BrowserTab) {
+  for (blade, line) in [("Left", 2), ("Right", 6), ("Top", 2), ("Bottom", 6)] {
+    tab.type("{blade} blade", "{line}")
+  }
+}
+
+test "every blade goes the way that its arrow key points, and the way that it's dragged" {
+  tab = open_tab("/")
+  for (blade, key, from, to, window) in [
+    ("Left", "left", 1.25, 0.25, "A2–F6"), ("Left", "right", 1.25, 2.25, "C2–F6"),
+    ("Right", "left", 5.75, 4.75, "B2–E6"), ("Right", "right", 5.75, 6.75, "B2–G6"),
+    ("Top", "up", 1.25, 0.25, "B1–F6"), ("Top", "down", 1.25, 2.25, "B3–F6"),
+    ("Bottom", "up", 5.75, 4.75, "B2–F5"), ("Bottom", "down", 5.75, 6.75, "B2–F7"),
+  ] {
+    // A thumb is beside its blade's edge, so `from` and `to` are measured in cells of the ice.
+    close_in(tab)
+    is_level = key is "left" | "right"
+    slider = css(if is_level { ".blade-slider.across" } else { ".blade-slider.down" })
+    cell = tab.bounding_box(gate_face()).width / 7.0
+    for i, along in [from * cell, to * cell] {
+      if is_level { tab.point_at(slider, along, 11.0) } else { tab.point_at(slider, 11.0, along) }
+      if i == 0 { tab.pointer_down() } else { tab.pointer_up() }
+    }
+
+    expect tab.is_visible("Uncovered: {window}")
+
+    close_in(tab)
+    tab.press_in("{blade} blade", key)
+    expect tab.is_visible("Uncovered: {window}")
+  }
 }
