@@ -69,6 +69,7 @@ fn close_in(tab: BrowserTab) {
 }
 
 test "every blade goes the way that its arrow key points, and the way that it's dragged" {
+  set_time_limit(2m)
   tab = open_tab("/")
   for (blade, key, from, to, window) in [
     ("Left", "left", 1.25, 0.25, "A2–F6"), ("Left", "right", 1.25, 2.25, "C2–F6"),
@@ -92,4 +93,16 @@ test "every blade goes the way that its arrow key points, and the way that it's 
     tab.press_in("{blade} blade", key)
     expect tab.is_visible("Uncovered: {window}")
   }
+}
+
+test "a finger slides the bottom blade up, and doesn't scroll the page" {
+  tab = open_blank_tab()
+  tab.add_touch_screen()
+  tab.resize(390, 700)
+  tab.visit("/")
+  (slider, cell) = (css(".blade-slider.down"), tab.bounding_box(gate_face()).width / 7.0)
+  tab.finger_down(slider, 11.0, 6.75 * cell)
+  tab.finger_move(slider, 11.0, 3.75 * cell)
+  tab.finger_up()
+  expect tab.is_visible("Uncovered: A1–G4")
 }

@@ -28,21 +28,27 @@
 .blade-slider {
   --thumb-width: calc(100cqw / 14);
   position: absolute;
-  width: 100cqw;
-  height: 22px;
+  inline-size: 100cqw;
+  block-size: 22px;
 }
 
 .blade-slider.across { top: calc(100% + 6px); left: 0; }
-.blade-slider.down { top: 0; left: -6px; rotate: 90deg; transform-origin: 0 0; }
-.blade-slider :global(input) { appearance: none; height: 22px; background: none; cursor: grab; }
-.blade-slider :global(input)::-webkit-slider-runnable-track { height: 4px; border-radius: 0; background: #2b3a56; }
-.blade-slider :global(input)::-moz-range-track { height: 4px; border-radius: 0; background: #2b3a56; }
+
+/* The browser has to know that this one is upright, or its up and down keys would be swapped. */
+.blade-slider.down { top: 0; right: calc(100% + 6px); writing-mode: vertical-lr; }
+
+/* The widget shares out its length by giving each input a width of 0, which here is the height. */
+.blade-slider.down :global(input) { width: 24px !important; height: 0; min-height: 0; writing-mode: inherit; }
+
+.blade-slider :global(input) { appearance: none; block-size: 22px; background: none; cursor: grab; }
+.blade-slider :global(input)::-webkit-slider-runnable-track { block-size: 4px; border-radius: 0; background: #2b3a56; }
+.blade-slider :global(input)::-moz-range-track { block-size: 4px; border-radius: 0; background: #2b3a56; }
 
 .blade-slider :global(input)::-webkit-slider-thumb {
   appearance: none;
-  width: var(--thumb-width);
-  height: 18px;
-  margin-top: -7px;
+  inline-size: var(--thumb-width);
+  block-size: 18px;
+  margin-block-start: -7px;
   border: 0;
   border-radius: 3px;
   box-shadow: none;
@@ -50,8 +56,8 @@
 }
 
 .blade-slider :global(input)::-moz-range-thumb {
-  width: var(--thumb-width);
-  height: 18px;
+  inline-size: var(--thumb-width);
+  block-size: 18px;
   border: 0;
   border-radius: 3px;
   box-shadow: none;
