@@ -1,4 +1,7 @@
-import test_tabs { css, open_tab, role }
+import json
+import test_tabs { css, open_blank_tab, open_tab, role }
+import ./grid
+import ./plate { Plate }
 import ./player { color_in, emblem_wall, punch, punched }
 
 with test_tabs
@@ -69,6 +72,21 @@ test "an open wild gate leads on to the first gate that's still shut, whatever i
   tab.click("Try it in the gate")
   tab.visit("/?gate={word}")
   expect tab.texts(css(".brief a")) == ["On to The Leaning Gate"]
+}
+
+test "another wild gate is found even after the only emblem that has every hole" {
+  (word, full) = ("59f2864680b583eb", Plate(grid.cells))
+  round = json.fill(`{"emblem":?,"trial":?,"is_open":true}`, full, full)
+  tab = open_blank_tab()
+  tab.store(
+    :local,
+    "progress",
+    `{"rounds":{"WORD":ROUND}}`.replace("WORD", word).replace("ROUND", round),
+  )
+  tab.visit("/?gate={word}")
+  tab.click("See the emblem")
+  tab.click("Find another wild gate")
+  expect tab.count(role(:dialog)) == 0 and tab.is_visible("0 of 48 holes")
 }
 
 test "the whole citadel can be opened" {
