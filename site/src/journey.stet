@@ -1,15 +1,11 @@
 // Which gate the player is at, and their work on every gate, which is kept in the browser.
-import random
 import router
 import storage
 import widgets/toasts
 import ./game
 import ./gate { Gate, citadel }
-import ./grid
-import ./plate { Plate }
 import ./progress { Progress }
 import ./round { Play, Round }
-import ./seal
 import ./verdict { Verdict }
 
 live progress = storage.slot("progress", Progress(), on.outside_change: game.forget_edits())
@@ -30,8 +26,8 @@ task report_broken_link {
 }
 
 pub fn go_to_wild_gate(holes: Size) {
-  var rng = random.new(Random.below(1_000_000_000))
-  router.push("?gate={seal.write(Plate(rng.sample(grid.cells, holes)))}")
+  found = @progress.value.find_wild_gate(holes, Random.below(1_000_000_000))
+  router.push("?gate={found.id}")
 }
 
 pub fn start_over() {

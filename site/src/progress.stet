@@ -1,8 +1,12 @@
 // The player's work on every gate, as it's saved.
 import json { Json }
+import random
 import ./gate { Gate, citadel }
+import ./grid
 import ./hint
+import ./plate { Plate }
 import ./round { Play, Round }
+import ./seal
 import ./verdict { Verdict }
 
 pub type Progress { rounds: Map<Text, Round> = Map() }
@@ -85,4 +89,15 @@ pub fn Progress.first_shut(self, gates: [Gate]) -> Gate? {
   }
 
   gates.first_where(gate => not @round_at(gate).is_open)
+}
+
+// A gate with that many holes in random places.
+pub fn Progress.find_wild_gate(self, holes: Size, seed: Int) -> Gate {
+  require seal.fewest_holes <= holes <= grid.cells.size
+
+  // The player is never sent to a gate that already shows its answer.
+  claim not @round_at(result).is_open
+
+  var rng = random.new(seed)
+  Gate.named(seal.write(Plate(rng.sample(grid.cells, holes)))) else panic("a seal reads back")
 }
