@@ -59,7 +59,7 @@ try. These are proved of every play, at every gate:
 
 It's also proved that "On to …" chooses the gate that's described below, that a tap changes just
 its own cell, that a dragged hole never lands on another, and that "Start over" runs only after a
-yes.
+yes. A random wild gate is proved to be shut. That one is found, and its size, are only tested.
 
 ### Where the proofs stop
 
@@ -91,6 +91,8 @@ the save, so if two tabs play within a few milliseconds, one play may be lost.
   starts afresh, and the rest keep their progress.
 - An open gate leads on to the next one inward that's still shut, or else to the first that is. A
   wild gate always leads to the first that's shut.
+- A random wild gate is never one that you've opened. If the draw finds no shut one of the size that
+  was asked for, it tries the next size toward half full.
 - The emblem is hidden from a player, but not from someone who reads the page's code or storage.
 
 ## The code

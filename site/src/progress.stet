@@ -91,7 +91,10 @@ pub fn Progress.first_shut(self, gates: [Gate]) -> Gate? {
   gates.first_where(gate => not @round_at(gate).is_open)
 }
 
-// A gate with that many holes in random places.
+const draws_per_size = 100
+
+// A shut gate with that many holes in random places. Some sizes have few emblems, and 49 holes has
+// only one. So if the draws find only open gates, it goes on toward half full, which has the most.
 pub fn Progress.find_wild_gate(self, holes: Size, seed: Int) -> Gate {
   require seal.fewest_holes <= holes <= grid.cells.size
 
@@ -99,5 +102,14 @@ pub fn Progress.find_wild_gate(self, holes: Size, seed: Int) -> Gate {
   claim not @round_at(result).is_open
 
   var rng = random.new(seed)
-  Gate.named(seal.write(Plate(rng.sample(grid.cells, holes)))) else panic("a seal reads back")
+  var count = holes
+  loop {
+    for _ in 0..draws_per_size {
+      word = seal.write(Plate(rng.sample(grid.cells, count)))
+      drawn = Gate.named(word) else panic("a seal reads back")
+      if not @round_at(drawn).is_open { return drawn }
+    }
+
+    count += if 2 * count > grid.cells.size { -1 } else { 1 }
+  }
 }

@@ -45,6 +45,26 @@ test "every wild gate leads to the first that's shut" (cells: List<Cell>) {
   expect next_from(seal.write(emblem), [1, 3]) == "2"
 }
 
+test "a wild gate has the holes that were asked for" (seed: Int) {
+  holes = each(2, 11, 49)
+  expect Progress().find_wild_gate(holes, seed).new_round().hole_count() == holes
+}
+
+test "wild gates keep their size until that has run out" {
+  // There are 49 emblems that lack just one hole.
+  var progress = Progress(), sizes = List<Int>()
+  for seed in 0..60 {
+    found = progress.find_wild_gate(48, seed)
+    emblem = seal.read(found.id) else panic("it isn't a wild gate")
+    sizes.push(emblem.holes.size)
+    _ = progress.play(found, :set_trial(emblem))
+    expect progress.play(found, :try_gate) == :accepted
+  }
+
+  expect sizes[..45].all(size => size == 48) and sizes.all(size => size is 47 | 48)
+  expect sizes.count(size => size == 48) <= 49
+}
+
 // Gate 1 opened with a shifted plate, after a hint and a shutter test that lit both holes of each.
 const old_save = `{"rounds":{"1":{"emblem":{"holes":[{"column":2,"row":3},{"column":5,"row":3}]},`
   + `"trial":{"holes":[{"column":1,"row":2},{"column":4,"row":2}]},`
