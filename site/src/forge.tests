@@ -1,4 +1,5 @@
-import test_tabs { css, open_tab }
+import random
+import test_tabs { BrowserTab, css, open_tab }
 
 with test_tabs
 
@@ -16,6 +17,65 @@ test "Start afresh can be undone" {
   for button in ["Forge your own", css("#forged-A1")] { tab.click(button) }
   link = tab.value("Link to your gate")
   tab.click("Start afresh")
-  tab.click(css(".forge button", text: "Undo"))
+  tab.click(undo_button())
   expect tab.value("Link to your gate") == link
+}
+
+fn undo_button() -> Text { css(".forge button", text: "Undo") }
+
+fn expect_forge_to_show(tab: BrowserTab, holes: [Text]) {
+  expect tab.count(css("#forged [aria-pressed='true']")) == holes.size
+  expect holes.all(name => tab.attribute(css("#forged-{name}"), "aria-pressed") == "true")
+}
+
+test "whatever is done in two tabs, the forge loses nothing but by an edit that can be undone" {
+  set_time_limit(3m)
+  tabs = [open_tab("/"), open_tab("/?gate=3")]
+  for tab in tabs { tab.click("Forge your own") }
+  var holes: List<Text> = ["C2", "E2", "B3", "F3", "B5", "F5", "C6", "E6"]
+
+  // What Undo brings back in the tab that made the last edit. The other has nothing to undo.
+  var earlier = List<List<Text>>(), editor = 0
+  var rng = random.new(3), seat = 0, kinds = Set<Int>()
+  for _ in 0..40 {
+    if rng.below(4) == 0 { seat = 1 - seat }
+    tab = tabs[seat]
+    kind = rng.below(8)
+    kinds.add(kind)
+    match kind {
+      0..=3 => {
+        before = holes
+        if kind == 0 {
+          tab.click("Start afresh")
+          holes.clear()
+        } else {
+          name = "{["A", "C", "G"][rng.below(3)]}{rng.below(3) + 1}"
+          tab.click(css("#forged-{name}"))
+          if holes.has(name) { holes.retain(hole => hole != name) } else { holes.push(name) }
+        }
+
+        if holes != before {
+          if editor != seat { earlier.clear() }
+          editor = seat
+          earlier.push(before)
+        }
+      }
+      4 | 5 => if editor == seat and earlier.pop() is some(before) {
+        tab.click(undo_button())
+        holes = before
+      } else {
+        expect tab.is_disabled(undo_button())
+      }
+      6 => for button in ["Close", "A1", "Forge your own"] { tab.click(button) }
+      else => {
+        tab.reload()
+        tab.click("Forge your own")
+        if editor == seat { earlier.clear() }
+      }
+    }
+
+    for shown in tabs { expect_forge_to_show(shown, holes) }
+  }
+
+  expect kinds.size == 8
 }
