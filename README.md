@@ -11,8 +11,8 @@ as you can.
 3. When they agree, **try it in the gate**.
 
 There are nine gates, and random wild ones after that. The forge shows any pattern in moonlight, and
-seals it in a link for a friend. Your progress stays in your browser. "How to play" explains the
-stripes, and lists the keys.
+seals it in a link for a friend. Your progress and the forge's emblem stay in your browser. "How to
+play" explains the stripes, and lists the keys.
 
 It's written in Stet, whose pages are experimental. It has been tried only in Chromium.
 
@@ -64,10 +64,10 @@ yes. A random wild gate is proved to be shut. That one is found, and its size, a
 ### Where the proofs stop
 
 They cover the rules and the saved progress, up to progress.stet. The compiler checks that the page
-saves only through `journey.make` and `journey.start_over`, and that no view can play a round in any
-other way. Those two functions are only tested, and so is all that's above them: which play a
-button makes and at which gate, Undo, the gauge, the wording, and all that the page draws and does
-with a pointer. One test plays the page at random in two tabs, beside a plain model of the rules.
+saves only through `journey.make`, `journey.start_over` and `forge.save`, and that no view can play
+a round in any other way. Those three functions are only tested, and so is all that's above them:
+which play a button makes and at which gate, Undo, the gauge, the wording, and all that the page
+draws and does with a pointer. One test plays the page at random in two tabs, beside a plain model of the rules.
 
 That a link reads back as its emblem is only tested, as is that links and saves from the first
 version still work.

@@ -3,6 +3,7 @@ import widgets/toasts
 import widgets/tooltips
 import ./album { Album }
 import ./brief { Brief }
+import ./forge
 import ./game
 import ./gate_panel { GatePanel }
 import ./hint_panel { HintPanel }
@@ -17,8 +18,8 @@ import ./walls { Comparison, EmblemWall, TrialWall }
 // Nobody's progress is erased without their say.
 claim before journey.start_over() { dialog.confirm returned true }
 
-// Apart from that, only a play changes what's saved.
-claim never uses Storage.set except [journey.make, journey.start_over]
+// Apart from that, only a play changes the saved progress. The forge saves its emblem by itself.
+claim never uses Storage.set except [journey.make, journey.start_over, forge.save]
 
 view Page() {
   <div class="dark page" style.--beam={lantern.beam.css_color} on.keydown={keys.press(event)}>

@@ -5,7 +5,8 @@
 .invitation { display: flex; align-items: center; gap: 8px; min-height: 40px; }
 .invitation input { flex: 1; min-width: 0; }
 .invitation button { flex: none; min-width: 8.5rem; }
-footer { display: flex; justify-content: space-between; margin-top: 14px; }
+footer { display: flex; flex-wrap: wrap; justify-content: start; gap: 0; margin-top: 14px; }
+footer button:last-child { margin-left: auto; }
 
 @media (width <= 560px) {
   .anvil { grid-template-columns: min(100%, 28dvh); justify-content: center; gap: 12px; margin: 14px 0; }

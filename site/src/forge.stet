@@ -1,6 +1,8 @@
 // Where a player makes an emblem of their own, to admire or to send to a friend.
 import browser
 import icons { Icon }
+import storage
+import extra/undo { History }
 import widgets/dialog
 import ./film
 import ./light { Light }
@@ -12,8 +14,26 @@ import ./shutter { Shutter }
 
 const picture_size = 340
 
-// It's kept out here so that closing the dialog doesn't lose it.
-var emblem = Plate.drawn(". ..o.o .o...o . .o...o ..o.o")
+const first_emblem = Plate.drawn(". ..o.o .o...o . .o...o ..o.o")
+
+// These are out here so that closing the dialog loses nothing. Undo mustn't erase another tab's
+// work.
+var history = History<Plate>.new()
+live saved = storage.slot("forge", first_emblem, area: :unsent, on.outside_change: @history.clear())
+live emblem = @saved.value
+
+pub fn save(plate: Plate) { @saved.set(plate) }
+
+fn set_emblem(plate: Plate) {
+  if plate.is_same_as(@emblem) { return }
+  @history.record(@emblem)
+  save(plate)
+}
+
+fn undo_edit() {
+  var plate = copy @emblem
+  if @history.undo(edit plate) { save(plate) }
+}
 
 pub view Forge(on.close) {
   var dragged: Plate? = none
@@ -37,7 +57,7 @@ pub view Forge(on.close) {
         label="Your emblem"
         plate={@emblem}
         on.preview={@dragged = value}
-        on.change={@emblem = value}
+        on.change={set_emblem(value)}
       />
       <canvas
         class="picture"
@@ -54,8 +74,11 @@ pub view Forge(on.close) {
       <p class="invitation muted">"An emblem needs at least two holes."</p>
     }
     <footer>
-      <button class="ghost" on.click={@emblem = Plate()}>
+      <button class="ghost" on.click={set_emblem(Plate())}>
         <Icon name={icons.eraser}/>"Start afresh"
+      </button>
+      <button class="ghost" disabled={not @history.can_undo()} on.click={undo_edit()}>
+        <Icon name={icons.undo_2}/>"Undo"
       </button>
       <button class="ghost" on.click={on.close()}>"Close"</button>
     </footer>

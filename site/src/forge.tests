@@ -79,3 +79,16 @@ test "whatever is done in two tabs, the forge loses nothing but by an edit that 
 
   expect kinds.size == 8
 }
+
+test "the forge and the gates leave each other's saves alone" {
+  tab = open_tab("/")
+  tab.click("Expose")
+  progress = tab.stored(:local, "progress") else panic("nothing was saved")
+  for button in ["Forge your own", "Start afresh", css("#forged-A1"), "Close"] { tab.click(button) }
+  expect tab.stored(:local, "progress") == progress
+  for button in ["How to play", "Start over…", "Forget it all", "Forge your own"] {
+    tab.click(button)
+  }
+
+  expect_forge_to_show(tab, ["A1"])
+}
