@@ -3,6 +3,9 @@ import ./player { drag, gate_face, punch, punched }
 
 with test_tabs
 
+const damage_notice =
+  "Your saved game was damaged. Any gate that couldn’t be read has started afresh."
+
 test "a reload keeps the plate, and gives back no exposure or hint" {
   tab = open_tab("/?gate=4")
   tab.click("Expose")
@@ -53,11 +56,37 @@ test "a damaged save shuts every gate, and its text is kept" {
   damaged = (tab.stored(:local, "progress") else panic("nothing was saved")) + "]"
   tab.store(:local, "progress", damaged)
   tab.reload()
-  expect tab.texts(css(".brief dd")) == ["0", "0", "1"]
+  expect tab.texts(css(".brief dd")) == ["0", "0", "1"] and tab.is_visible(damage_notice)
   tab.click("Take a hint")
   tab.reload()
   expect tab.texts(css(".brief dd")) == ["0", "1", "1"]
   expect tab.stored(:local, "progress.unread") == damaged
+}
+
+test "damage to one gate's round costs only that gate, and the player is told" {
+  tab = open_tab("/?gate=2")
+  punch(tab, "E2 C6")
+  for button in [
+    "Try it in the gate",
+    "Stay and play with the light",
+    "Gate 1, 0 stars",
+    "Take a hint",
+  ] {
+    tab.click(button)
+  }
+
+  saved = tab.stored(:local, "progress") else panic("the hint wasn't saved")
+  damaged = saved.replace(`"right":3`, `"right":2`)
+  tab.store(:local, "progress", damaged)
+  tab.reload()
+  expect tab.is_visible("Gate 2, 3 stars") and tab.texts(css(".brief dd")) == ["0", "0", "1"]
+  expect tab.is_visible(damage_notice)
+
+  tab.click("Expose")
+  tab.reload()
+  expect tab.is_visible("Gate 2, 3 stars") and tab.texts(css(".brief dd")) == ["1", "0", "1"]
+  expect not tab.is_visible(damage_notice)
+  expect tab.stored(:local, "progress.replaced") == damaged
 }
 
 test "a round that's saved under another gate is ignored, and the other gates keep theirs" {
