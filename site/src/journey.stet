@@ -4,11 +4,11 @@ import storage
 import widgets/toasts
 import ./game
 import ./gate { Gate, citadel }
-import ./progress { Progress }
+import ./progress as saves { Progress }
 import ./round { Play, Round }
 import ./verdict { Verdict }
 
-live progress = storage.slot("progress", Progress(), on.outside_change: game.forget_edits())
+live progress = storage.slot("progress", Progress(), from_text: saves.read, on.outside_change: game.forget_edits())
 
 // An address that names no gate shows the first one that was still shut when the page opened.
 var home = @progress.value.first_shut(citadel) else citadel[0]

@@ -19,6 +19,9 @@ pub fn Progress.new() -> Progress {
   Progress {}
 }
 
+// Reads what was saved, and returns none if it can't.
+pub fn read(text: Str) -> Progress? { json.try_decode<Progress>(text) }
+
 // A saved round carries its own emblem, and a save can be edited or outlive a change to a gate. So
 // a round counts only at a gate that has that emblem.
 pub fn Progress.round_at(self, gate: Gate) -> Round {

@@ -108,3 +108,25 @@ test "a round counts at no other gate, even one with as many holes, or its emble
   progress = read_edited(`"1":`, "\"{id}\":") else panic("it wasn't read")
   expect progress.round_at(gate) == gate.new_round()
 }
+
+test "however one round is damaged, every other gate keeps its own" (at: u16, junk: u8) {
+  whole = having_opened([1, 2, 3])
+  victim = each(citadel[..3])
+  text = json.encode(whole.round_at(victim))
+
+  // Either the round is some other JSON, or one of its digits has changed.
+  digits = List.filled_by(text.size, i => i).filter(i => text[i].is_digit())
+  digit = digits[Int(at) % digits.size]
+  damaged = each(
+    "null",
+    "\{}",
+    "[{junk}]",
+    text.replace(`"exposures":[]`, `"exposures":[{"beam":"violet","shutter":{}}]`),
+    "{text[..digit]}{junk}{text[digit + 1..]}",
+  )
+  expect json.encode(whole).contains(text)
+  found = read(json.encode(whole).replace(text, damaged)) else panic("nothing was read")
+  for gate in citadel {
+    expect gate == victim or found.round_at(gate) == whole.round_at(gate)
+  }
+}
