@@ -72,10 +72,11 @@ draws and does with a pointer. One test plays the page at random in two tabs, be
 That a link reads back as its emblem is only tested, as is that links and saves from the first
 version still work.
 
-A save is checked at run time, as it's read. It counts as damaged if it has a hole off the grid, a
-false hint, anything recorded twice, or a gate that stands open for a plate that it refuses. An edit
-that keeps to those rules, such as deleting an exposure, isn't noticed. Nor does the browser lock
-the save, so if two tabs play within a few milliseconds, one play may be lost.
+A save is checked at run time, as it's read. A round counts as damaged if it has a hole off the
+grid, a false hint, anything recorded twice, or a gate that stands open for a plate that it refuses.
+That the other rounds are kept is only tested. An edit that keeps to those rules, such as deleting
+an exposure, isn't noticed. Nor does the browser lock the save, so if two tabs play within a few
+milliseconds, one play may be lost. A browser that's killed can lose the last minute's plays.
 
 ## Where the brief was silent
 
@@ -86,7 +87,9 @@ the save, so if two tabs play within a few milliseconds, one play may be lost.
 - A few different shapes cast exactly the same light. Only the emblem's own shape opens the gate.
 - The number of holes is given, and so is the number that each picture lights.
 - A gate's score is final once it opens, since you then know its answer. "Start over" forgets every
-  gate at once. So does a save that has been damaged, though the browser keeps a copy of its text.
+  gate at once, and keeps the forge's emblem.
+- A damaged round starts its own gate afresh, and the player is told. Every gate starts afresh only
+  if the save is too garbled to find the rounds in. Either way the browser keeps a copy of its text.
 - A saved round counts only at a gate that has its emblem. Any other gate that it's saved under
   starts afresh, and the rest keep their progress.
 - An open gate leads on to the next one inward that's still shut, or else to the first that is. A

@@ -8,7 +8,12 @@ import ./progress as saves { Progress }
 import ./round { Play, Round }
 import ./verdict { Verdict }
 
-live progress = storage.slot("progress", Progress(), from_text: saves.read, on.outside_change: game.forget_edits())
+live progress = storage.slot(
+  "progress",
+  Progress(),
+  from_text: saves.read,
+  on.outside_change: game.forget_edits(),
+)
 
 // An address that names no gate shows the first one that was still shut when the page opened.
 var home = @progress.value.first_shut(citadel) else citadel[0]
@@ -23,6 +28,16 @@ task report_broken_link {
   if @asked_for is some(id) and id != @here.id {
     toasts.show("That link leads to no gate. It may have been cut short.", kind: :warning)
   }
+}
+
+task report_damage {
+  run while @progress.is_unreadable or @progress.value.was_damaged
+
+  toasts.show(
+    "Your saved game was damaged. Any gate that couldn’t be read has started afresh.",
+    kind: :warning,
+    duration: 0s,
+  )
 }
 
 pub fn go_to_wild_gate(holes: Size) {

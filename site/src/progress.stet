@@ -9,9 +9,16 @@ import ./round { Play, Round }
 import ./seal
 import ./verdict { Verdict }
 
-pub type Progress { rounds: Map<Text, Round> = Map() }
+pub type Progress {
+  rounds: Map<Text, Round> = Map(),
+  // Whether a round had to be left out when this was read.
+  pub readonly was_damaged: Bool = false,
+}
 
-pub Progress is Json
+pub Progress is Json {
+  is_saved = true
+  skip was_damaged
+}
 
 pub fn Progress.new() -> Progress {
   claim every gate: Gate { identical(result.round_at(gate), gate.new_round()) }
@@ -19,8 +26,19 @@ pub fn Progress.new() -> Progress {
   Progress {}
 }
 
-// Reads what was saved, and returns none if it can't.
-pub fn read(text: Str) -> Progress? { json.try_decode<Progress>(text) }
+data UncheckedSave is Json { rounds: Map<Text, json.RawJson> = Map() }
+
+// If the save is damaged, each round is read by itself, so that a bad one costs only its own gate.
+// Returns none if the rounds can't even be told apart.
+pub fn read(text: Str) -> Progress? {
+  if json.try_decode<Progress>(text) is some(whole) { return whole }
+  var rounds = Map<Text, Round>()
+  for id, saved in (try json.try_decode<UncheckedSave>(text)).rounds {
+    rounds[id] = json.try_decode<Round>(saved.text()) else continue
+  }
+
+  Progress { rounds, was_damaged: true }
+}
 
 // A saved round carries its own emblem, and a save can be edited or outlive a change to a gate. So
 // a round counts only at a gate that has that emblem.

@@ -73,7 +73,7 @@ const old_save = `{"rounds":{"1":{"emblem":{"holes":[{"column":2,"row":3},{"colu
 
 fn read_edited(from: Str, to: Str) -> Progress? {
   expect old_save.contains(from)
-  json.try_decode<Progress>(old_save.replace(from, to))
+  read(old_save.replace(from, to))
 }
 
 test "a save from the first version still reads, in whatever order its emblem's holes are" {
@@ -82,9 +82,10 @@ test "a save from the first version still reads, in whatever order its emblem's 
     else panic("it wasn't read")
   round = progress.round_at(citadel[0])
   expect round.is_open and round.cost() == 2 and round.trial == Plate.drawn(". . .o..o")
+  expect not progress.was_damaged
 }
 
-test "a save that breaks a rule isn't read" {
+test "a saved round that breaks a rule isn't read" {
   (hint, hole) = (`{"right":3,"down":0}`, `{"column":4,"row":2}`)
   exposure = `{"beam":"ruby","shutter":{"left":1,"right":6,"top":0,"bottom":5}}`
   (from, to) = each(
@@ -99,7 +100,7 @@ test "a save that breaks a rule isn't read" {
     (hole, `{"column":3,"row":2}`),
     (`"left":1`, `"left":2`),
   )
-  expect read_edited(from, to) is none
+  expect read_edited(from, to) == Progress { was_damaged: true }
 }
 
 test "a round counts at no other gate, even one with as many holes, or its emblem shifted" {
