@@ -32,3 +32,10 @@ test "starting over forgets the other gates too, in every tab, and goes back to 
   expect other.texts(css(".brief dd")) == ["0", "0", "1"]
   expect punched(other) == [] and other.is_disabled("Undo")
 }
+
+test "starting over at the first gate opens the shutter" {
+  tab = open_tab("/")
+  tab.type("Top blade", "6")
+  for button in ["Expose", "How to play", "Start over…", "Forget it all"] { tab.click(button) }
+  expect tab.is_visible("Drag over the ice to close the shutter.")
+}
