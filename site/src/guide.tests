@@ -39,3 +39,19 @@ test "starting over at the first gate opens the shutter" {
   for button in ["Expose", "How to play", "Start over…", "Forget it all"] { tab.click(button) }
   expect tab.is_visible("Drag over the ice to close the shutter.")
 }
+
+test "whatever was done, and wherever, starting over shows just what a first visit does" {
+  set_time_limit(2m)
+  first_visit = open_tab("/?gate=1", browser: "newcomer").screen()
+  tab = open_tab("/?gate={each(1, 3)}")
+  buttons = each(
+    "Take a hint, A1, Expose, Try it in the gate",
+    "A1, Try it in the gate, Clear the plate",
+    "A1, A1",
+  )
+  tab.type("Left blade", "3")
+  for button in buttons.split_text(", ") { tab.click(button) }
+  if tab.is_enabled("Try it in the gate") { tab.click("Try it in the gate") }
+  for button in ["How to play", "Start over…", "Forget it all"] { tab.click(button) }
+  expect tab.screen() == first_visit
+}
