@@ -36,11 +36,16 @@ pub live last_verdict = if @last_try is some((tried, verdict)) and tried == @cur
 
 pub var is_celebrating = false
 
-// At each gate, the lantern is set as it was for the last exposure there.
 task arrive {
   restart on journey.here.id
 
+  set_up_bench()
+}
+
+// The lantern is set as it was for the last exposure at this gate, and earlier edits and tries go.
+pub fn set_up_bench() {
   forget_edits()
+  @last_try = none
   @is_celebrating = false
   lantern.set(@current.exposures.last() else Exposure { beam: lantern.beam, shutter: Shutter {} })
 }

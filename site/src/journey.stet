@@ -47,7 +47,7 @@ pub fn go_to_wild_gate(holes: Size) {
 
 pub fn start_over() {
   @progress.set(Progress())
-  game.forget_edits()
+  game.set_up_bench()
   router.push("?gate={citadel[0].id}")
 }
 
