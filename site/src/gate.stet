@@ -13,7 +13,13 @@ pub type Gate {
   first_trial: Plate = Plate(),
 }
 
-pub fn Gate.new_round(self) -> Round { Round(@emblem, trial: @first_trial) }
+pub fn Gate.new_round(self) -> Round {
+  // Nothing has been spent, and the player gets the gate's starting plate, not its answer.
+  claim result.hides(@emblem) and not result.is_open and result.cost() == 0
+  claim identical(result.trial, @first_trial)
+
+  Round(@emblem, trial: @first_trial)
+}
 
 pub fn Gate.owns(self, round: Round) -> Bool { round.hides(@emblem) }
 
@@ -24,6 +30,14 @@ pub spec fn Gate.hidden_emblem(self) -> Plate { @emblem }
 pub fn Gate.named(id: Str) -> Gate? {
   // Each gate is saved under the address that leads to it.
   claim if result is some(gate) { gate.id == id }
+
+  // Every gate of the citadel and every sound link leads somewhere.
+  claim (result is none) == (not citadel.any(gate => gate.id == id) and seal.read(id) is none)
+
+  // A link's gate hides the very emblem that was sealed in it, and starts with a blank plate.
+  claim if result is some(gate) and not citadel.has(gate) {
+    seal.write(gate.emblem) == id and gate.first_trial.holes.is_empty()
+  }
 
   citadel.first_where(gate => gate.id == id) else Gate {
     id,
