@@ -21,6 +21,23 @@ It's written in Stet, whose pages are experimental. It has been tried only in Ch
     stet prove
     stet release        # writes the site to site/dist
 
+## Open questions
+
+The brief doesn't settle these. Each says what's built, and then the alternative.
+
+- **Should a wrong try cost something?** Tries are free, so a patient player can earn three stars
+  with no exposure at all. Two holes take at most 84 tries. A refusal could cost one, or the gate
+  could ask for an exposure first.
+- **Should the save move to `storage.records`?** It's one value in local storage, so a browser
+  that's killed can lose a minute of plays, and two tabs that play at the same instant can lose one.
+  Records would mend the first, and the second between different gates. But old saves would have to
+  be moved, and an older version of the page wouldn't see them afterward.
+- **Should wild gates be listed?** Their progress is saved, but only the address or the browser's
+  history leads back to one. The "Wild gate" dialog could list those that are unfinished.
+- **Should Undo last longer?** It's forgotten on a reload, on leaving the gate, and when another tab
+  plays at any gate, so a plate that was just cleared can't be brought back then. It could be saved
+  with the round.
+
 ## The rules, and how each is kept
 
 **Holes occupy whole grid cells.** A hole is a cell of a 7 by 7 grid, and there's no way to write one
@@ -59,7 +76,7 @@ try. These are proved of every play, at every gate:
 
 It's also proved that "On to …" chooses the gate that's described below, that a tap changes just
 its own cell, that a dragged hole never lands on another, and that "Start over" runs only after a
-yes. A random wild gate is proved to be shut. That one is found, and its size, are only tested.
+yes. A random wild gate is proved to be shut. Its size, and that the draw ends, are only tested.
 
 ### Where the proofs stop
 
@@ -67,10 +84,15 @@ They cover the rules and the saved progress, up to progress.stet. The compiler c
 saves only through `journey.make`, `journey.start_over` and `forge.save`, and that no view can play
 a round in any other way. Those three functions are only tested, and so is all that's above them:
 which play a button makes and at which gate, Undo, the gauge, the wording, and all that the page
-draws and does with a pointer. One test plays the page at random in two tabs, beside a plain model of the rules.
+draws and does with a pointer. One test plays the page at random in two tabs, beside a plain model
+of the rules, and another does that with the forge.
 
-That a link reads back as its emblem is only tested, as is that links and saves from the first
-version still work.
+It's proved that a gate starts shut and unpaid for, with its own starting plate, and that a link's
+gate hides an emblem whose seal is that link. That no starting plate is an answer is only tested. So
+is that a link reads back as its emblem, and that links and saves from the first version still work.
+
+The compiler keeps views from reading a seal. But a round can be written as JSON, emblem and all, so
+only tests show that no view gives a shut gate's emblem away.
 
 A save is checked at run time, as it's read. A round counts as damaged if it has a hole off the
 grid, a false hint, anything recorded twice, or a gate that stands open for a plate that it refuses.
@@ -108,7 +130,7 @@ It's all in site/src, with each file's tests and styles beside it.
 | twins | The proof that an open shutter can't see a shift or a half turn |
 | beam, wave, film, likeness | From a light to pixels, and to the gauge |
 | gate, seal, grip | The gates and their par, the links, and what a press on a plate means |
-| progress | What's saved, and which gate comes next, with their claims |
+| progress | What's saved, how it's read back, and which gate comes next, with their claims |
 | journey, game, lantern, keys | The state |
 | sky, towers, frost | The scenery, painted on canvases |
 | app and the rest | The views |
