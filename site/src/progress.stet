@@ -97,6 +97,12 @@ pub fn Progress.next_gate(self, here: Gate) -> Gate? {
 
   proof gate.no_two_gates_share_an_id()
   passed = citadel.find(here).map(at => at + 1) else 0
+
+  // No gate is in the citadel twice, so the one that was found is the only one.
+  prove every at, gate in citadel {
+    if gate == here { passed == at + 1 }
+  }
+
   @first_shut(citadel[passed..]) else @first_shut(citadel)
 }
 
