@@ -21,22 +21,46 @@ It's written in Stet, whose pages are experimental. It has been tried only in Ch
     stet prove
     stet release        # writes the site to site/dist
 
-## Open questions
+## Decided
 
-The brief doesn't settle these. Each says what's built, and then the alternative.
+The owner has settled these as they're built.
 
-- **Should a wrong try cost something?** Tries are free, so a patient player can earn three stars
-  with no exposure at all. Two holes take at most 84 tries. A refusal could cost one, or the gate
-  could ask for an exposure first.
-- **Should the save move to `storage.records`?** It's one value in local storage, so a browser
-  that's killed can lose a minute of plays, and two tabs that play at the same instant can lose one.
-  Records would mend the first, and the second between different gates. But old saves would have to
-  be moved, and an older version of the page wouldn't see them afterward.
-- **Should wild gates be listed?** Their progress is saved, but only the address or the browser's
-  history leads back to one. The "Wild gate" dialog could list those that are unfinished.
-- **Should Undo last longer?** It's forgotten on a reload, on leaving the gate, and when another tab
-  plays at any gate, so a plate that was just cleared can't be brought back then. It could be saved
-  with the round.
+- **Tries stay free,** so a patient player can earn three stars with no exposure at all.
+- **The save stays where it is,** as one value in local storage. A browser that's killed can lose a
+  minute of plays, and two tabs that play at the same instant can lose one.
+- **Wild gates stay unlisted.** Their progress is saved, but only the address or the browser's
+  history leads back to one.
+- **Undo lasts as it does.** It's forgotten on a reload, on leaving the gate, and when another tab
+  plays at any gate.
+
+## The spacing chart
+
+The chart has a cell for each spacing that fits the present shutter's window, and another for its
+reverse. A cell says how many pairs of lit holes have that spacing, in the emblem and on your plate.
+
+- A spacing's reach is the larger of its columns apart and rows apart. An exposure in Sapphire reads
+  reach 1 to 3, Jade 2 to 4, Amber 3 to 5, and Ruby 4 to 6. Until the chosen beam and shutter have
+  been exposed, the cells within that beam's reach are outlined.
+- Exposures with exactly the same shutter add up, whichever beam is chosen now, and those in old
+  saves count. Other shutters add nothing.
+- An exposure that lights more than six of the emblem's holes is too crowded. It costs and shows
+  what any other does, but reads nothing, and the chart then says to close the shutter further.
+- At an open gate every cell is read, crowded or not.
+- Your own counts always show, and follow a dragged hole. A read cell is matched, missing (you have
+  fewer) or stray (you have more). An unread cell is none of these.
+- Choosing a cell names it with both counts, draws lines along its bright stripes on each lit wall,
+  and joins your lit pairs that have it. Choosing it again, closing the shutter past it or leaving
+  the gate clears the choice.
+- A hinted spacing that's unread shows "at least 1", on the no-shutter chart only. A hint prefers a
+  spacing which that chart hasn't read, then one that your plate lacks, and then the widest.
+
+These must always hold:
+
+- Every count on the chart is true of the holes that its shutter lights.
+- The chart tells nothing about a shut gate's emblem that hasn't been paid for. An unread, unhinted
+  cell looks the same whatever is hidden, and nothing says that a window is crowded before it's
+  exposed.
+- Using the chart costs nothing, and never changes your plate or what the gate accepts.
 
 ## The rules, and how each is kept
 
