@@ -18,7 +18,7 @@ import ./walls { Comparison, EmblemWall, TrialWall }
 // Nobody's progress is erased without their say.
 claim before journey.start_over() { dialog.confirm returned true }
 
-// Apart from that, only a play changes the saved progress. The forge saves its emblem by itself.
+// Apart from that, only a play changes the saved progress. `forge.save` proves that it doesn't.
 claim never uses Storage.set except [journey.make, journey.start_over, forge.save]
 
 view Page() {

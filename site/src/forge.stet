@@ -1,10 +1,13 @@
 // Where a player makes an emblem of their own, to admire or to send to a friend.
 import browser
 import icons { Icon }
+import json
 import storage
 import extra/undo { History }
 import widgets/dialog
+import widgets/toasts
 import ./film
+import ./journey
 import ./light { Light }
 import ./picture
 import ./plate { Plate }
@@ -16,13 +19,40 @@ const picture_size = 340
 
 const first_emblem = Plate.drawn(". ..o.o .o...o . .o...o ..o.o")
 
-// These are out here so that closing the dialog loses nothing. Undo mustn't erase another tab's
-// work.
-var history = History<Plate>.new()
-live saved = storage.slot("forge", first_emblem, area: :unsent, on.outside_change: @history.clear())
-live emblem = @saved.value
+const storage_key = "forge"
 
-pub fn save(plate: Plate) { @saved.set(plate) }
+// These are out here so that closing the dialog loses nothing.
+var history = History<Plate>.new()
+live saved = storage.slot(storage_key, first_emblem, area: :unsent, on.outside_change: catch_up())
+var emblem = @saved.value
+var is_unsaved = false
+
+// The slot hears this tab's saves as well as another's, whose work Undo mustn't erase.
+fn catch_up() {
+  if @saved.value == @emblem { return }
+  @emblem = @saved.value
+  @history.clear()
+}
+
+// The page's claim on who may save lets this off, so it has to prove that it leaves the gates
+// alone. A proof can't see which key a slot writes, so the slot only reads.
+pub fn save(plate: Plate) {
+  claim before Storage.set(_, key, _) { key != journey.storage_key }
+  claim never uses Storage.set except [Storage.set]
+
+  if @saved.is_unreadable {
+    _ = Storage.set(:unsent, "{storage_key}.unread", Storage.get(:unsent, storage_key))
+  }
+
+  @emblem = plate
+  @is_unsaved = not Storage.set(:unsent, storage_key, json.encode(plate))
+}
+
+task report_failure {
+  run while @is_unsaved
+
+  toasts.show("Your emblem couldn’t be saved on this device.", kind: :warning)
+}
 
 fn set_emblem(plate: Plate) {
   if plate.is_same_as(@emblem) { return }

@@ -92,3 +92,23 @@ test "the forge and the gates leave each other's saves alone" {
 
   expect_forge_to_show(tab, ["A1"])
 }
+
+test "the forge goes on when nothing can be saved, and says so" {
+  tab = open_tab("/")
+  tab.click("Forge your own")
+  tab.set_storage_full(true)
+  for button in ["Start afresh", css("#forged-A1"), css("#forged-B2"), undo_button()] {
+    tab.click(button)
+  }
+
+  expect_forge_to_show(tab, ["A1"])
+  expect tab.screen().split_text("be saved on this device.").list().size == 2
+}
+
+test "an emblem that can't be read is kept when the next is saved" {
+  tab = open_tab("/")
+  tab.store(:unsent, "forge", "junk")
+  for button in ["Forge your own", "Start afresh", css("#forged-A1")] { tab.click(button) }
+  expect tab.stored(:unsent, "forge.unread") == "junk"
+  expect tab.stored(:unsent, "forge") == `{"holes":[{"column":0,"row":0}]}`
+}

@@ -8,8 +8,10 @@ import ./progress as saves { Progress }
 import ./round { Play, Round }
 import ./verdict { Verdict }
 
+pub const storage_key = "progress"
+
 live progress = storage.slot(
-  "progress",
+  storage_key,
   Progress(),
   from_text: saves.read,
   on.outside_change: game.forget_edits(),
