@@ -15,7 +15,7 @@
   flex-wrap: wrap;
   justify-content: space-between;
   gap: 0 0.25rem;
-  margin-top: 22px;
+  margin-top: 36px;
   color: var(--frost);
   font-size: 0.75rem;
 }

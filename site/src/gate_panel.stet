@@ -1,6 +1,7 @@
 // The gate's side of the bench, where an exposure is set up and taken.
 import browser
 import icons { Icon }
+import ./coordinates { Coordinates }
 import ./figure { Figure }
 import ./frost
 import ./game
@@ -19,6 +20,7 @@ pub view GatePanel() {
         <Figure plate={emblem} label="The emblem"/>
       }
       <lantern.Blades/>
+      <Coordinates/>
       <lantern.BladeSliders/>
     </div>
     <p class="shutter-state">

@@ -106,3 +106,21 @@ test "a finger slides the bottom blade up, and doesn't scroll the page" {
   tab.finger_up()
   expect tab.is_visible("Uncovered: A1–G4")
 }
+
+test "the gate's rows and columns are named, each beside its own cells and clear of the sliders" {
+  tab = open_tab("/")
+  tab.resize(each(1366, 390), 800)
+  expect tab.texts(css(".gate-panel .coordinates span")).join("") == "ABCDEFG1234567"
+  face = tab.bounding_box(gate_face())
+  sliders = tab.bounding_boxes(css(".blade-slider"))
+  for i, name in tab.bounding_boxes(css(".gate-panel .coordinates span")) {
+    along = if i < 7 {
+      name.x + name.width / 2.0 - face.x
+    } else {
+      name.y + name.height / 2.0 - face.y
+    }
+
+    expect (along - (F64(i % 7) + 0.5) * face.width / 7.0).abs() < 1.0
+    expect not name.overlaps(face) and not sliders.any(slider => name.overlaps(slider))
+  }
+}

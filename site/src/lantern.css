@@ -32,7 +32,7 @@
   block-size: 22px;
 }
 
-.blade-slider.across { top: calc(100% + 6px); left: 0; }
+.blade-slider.across { top: calc(100% + 22px); left: 0; }
 
 /* The browser has to know that this one is upright, or its up and down keys would be swapped. */
 .blade-slider.down { top: 0; right: calc(100% + 6px); writing-mode: vertical-lr; }

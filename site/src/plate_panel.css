@@ -2,10 +2,6 @@
 .tools button { width: 100%; min-width: 0; color: var(--ice); }
 .tools button:disabled { opacity: 0.3; }
 
-.coordinates { position: absolute; display: grid; place-items: center; color: var(--frost); font-size: 0.7rem; }
-.letters { inset: calc(100% + 7px) 0 auto; grid-template-columns: repeat(7, 1fr); }
-.numbers { inset: 0 auto 0 calc(100% + 10px); }
-
 .try { margin-top: 24px; border: 1px solid var(--brass); background: #e3c58314; color: var(--brass); }
 .try.ready { box-shadow: 0 0 24px -2px var(--brass); }
 .try.ready, .try:hover:enabled { background: var(--brass); color: #1a1204; }

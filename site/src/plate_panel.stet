@@ -1,7 +1,8 @@
 // The player's side of the bench: the trial plate, its tools, and the button that tries it.
 import icons { Icon }
+import ./coordinates { Coordinates }
 import ./game
-import ./grid { Move, side }
+import ./grid { Move }
 import ./journey
 import ./lantern
 import ./plate_editor { PlateEditor }
@@ -94,13 +95,4 @@ view Tool(label: Str, is_enabled: Bool, on.use, children: view()) {
   >
     children()
   </button>
-}
-
-view Coordinates() {
-  <div class="coordinates letters" aria-hidden="true">
-    for column in 0..side { <span>{grid.column_name(column)}</span> }
-  </div>
-  <div class="coordinates numbers" aria-hidden="true">
-    for row in 1..=side { <span>"{row}"</span> }
-  </div>
 }
