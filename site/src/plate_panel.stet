@@ -11,6 +11,8 @@ import ./verdict { Verdict }
 
 pub view PlatePanel() {
   live punched = game.trial.holes.size
+  live is_promising =
+    game.current.looks_right() and not game.current.is_open and game.last_verdict is none
 
   <section class="panel plate-panel" aria-label="Your plate">
     <h3>"Your plate" <small>"{@punched} of {game.current.hole_count()} holes"</small></h3>
@@ -30,7 +32,7 @@ pub view PlatePanel() {
     </div>
     <button
       class="try"
-      class.ready={game.current.looks_right() and not game.current.is_open}
+      class.ready={@is_promising}
       disabled={@punched == 0}
       on.click={game.try_gate()}
     >

@@ -80,3 +80,12 @@ test "the button glows only while the plate agrees with every picture, and there
   tab.click("Expose")
   expect tab.count(css(".try.ready")) == 0
 }
+
+test "the button doesn't glow beside a refusal, though the plate agrees with every picture" {
+  tab = open_tab("/")
+  tab.type("Bottom blade", "1")
+  tab.click("Expose")
+  expect tab.count(css(".try.ready")) == 1
+  tab.click("Try it in the gate")
+  expect tab.has_text(css(".refusal"), "It stays shut") and tab.count(css(".try.ready")) == 0
+}
