@@ -1,4 +1,5 @@
 // The colors that the lantern can shine.
+import ./spacing { Spacing }
 
 // Longer waves spread wider, so ruby magnifies the stripes and sapphire shows more of them.
 pub table Beam | label: Str | nanometers: F64 | css_color: Literal {
@@ -6,4 +7,26 @@ pub table Beam | label: Str | nanometers: F64 | css_color: Literal {
   amber        | "Amber"    | 595.0           | "#ffb547"
   jade         | "Jade"     | 520.0           | "#3ee6a8"
   sapphire     | "Sapphire" | 440.0           | "#6f9bff"
+}
+
+// The least and the greatest reach that a color reads.
+table band_of(beam: Beam) -> (Int, Int) {
+  :ruby     => (4, 6)
+  :amber    => (3, 5)
+  :jade     => (2, 4)
+  :sapphire => (1, 3)
+}
+
+// Whether an exposure in this color can read that spacing's cell of the chart.
+pub fn Beam.reaches(self, spacing: Spacing) -> Bool {
+  spec reach = max(spacing.right.abs(), spacing.down)
+  claim result == match self {
+    :sapphire => 1 <= reach <= 3
+    :jade => 2 <= reach <= 4
+    :amber => 3 <= reach <= 5
+    :ruby => 4 <= reach <= 6
+  }
+
+  (least, greatest) = band_of(self)
+  least <= spacing.reach() <= greatest
 }

@@ -29,6 +29,14 @@ pub fn Light.through(plate: Plate, shutter: Shutter) -> Light {
   Light { holes: lit.size, pairs: spacings.map(spacing => count_pairs(lit, spacing)) }
 }
 
+// How many pairs of the holes that the shutter lights have this one spacing.
+pub fn count_lit_pairs(plate: Plate, shutter: Shutter, spacing: Spacing) -> Int {
+  proved require spacing.is_real()
+  claim result == pairs_apart(in_window(plate, shutter), spacing)
+
+  count_pairs(lit_holes(plate, shutter), spacing)
+}
+
 fn count_pairs(holes: [Cell], spacing: Spacing) -> Int {
   proved require holes.size <= side * side and spacing.is_real()
   claim result == pairs_apart(holes, spacing)

@@ -3,8 +3,9 @@
 import json { Json }
 import ./grid { Cell }
 import ./hint
-import ./light { Light }
+import ./light { Light, in_window, pairs_apart }
 import ./plate { Plate }
+import ./shutter { Shutter }
 import ./spacing { Spacing }
 import ./twins
 import ./verdict { Exposure, Verdict, judge }
@@ -101,6 +102,48 @@ pub fn Round.emblem_light(self, exposure: Exposure) -> Light? {
   if not @is_open and not @exposures.has(exposure) { return none }
   Light.through(@emblem, exposure.shutter)
 }
+
+// An exposure that lights more of the emblem's holes than this reads nothing for the chart.
+pub const most_readable_holes = 6
+
+// Whether an exposure has shown that this shutter lights too many holes to read.
+pub fn Round.is_crowded(self, shutter: Shutter) -> Bool {
+  spec is_exposed = any exposure in @exposures { exposure.shutter == shutter }
+  claim result == (not @is_open and is_exposed and in_window(@emblem, shutter).size > 6)
+
+  not @is_open
+    and @exposures.any(exposure => exposure.shutter == shutter)
+    and light.lit_holes(@emblem, shutter).size > most_readable_holes
+}
+
+// Whether the player has paid to know how many lit pairs of the emblem have this spacing.
+pub spec fn Round.has_paid_for(self, shutter: Shutter, spacing: Spacing) -> Bool {
+  @is_open
+    or (in_window(@emblem, shutter).size <= 6 and any exposure in @exposures {
+      exposure.shutter == shutter and exposure.beam.reaches(spacing)
+    })
+}
+
+fn Round.has_read(self, shutter: Shutter, spacing: Spacing) -> Bool {
+  claim result == @has_paid_for(shutter, spacing)
+
+  if @is_open { return true }
+  @exposures.any(exposure => exposure.shutter == shutter and exposure.beam.reaches(spacing))
+    and not @is_crowded(shutter)
+}
+
+// How many pairs of the emblem's lit holes have this spacing, or none if that hasn't been read.
+pub fn Round.emblem_pairs(self, shutter: Shutter, spacing: Spacing) -> Int? {
+  proved require spacing.is_real()
+  claim (result is none) == not @has_paid_for(shutter, spacing)
+  claim if result is some(pairs) { pairs == pairs_apart(in_window(@emblem, shutter), spacing) }
+
+  if not @has_read(shutter, spacing) { return none }
+  light.count_lit_pairs(@emblem, shutter, spacing)
+}
+
+// Claims in other files can name the emblem by this, though their code can't.
+pub spec fn Round.hidden_emblem(self) -> Plate { @emblem }
 
 pub fn Round.revealed_emblem(self) -> Plate? {
   claim (result is none) == not @is_open

@@ -1,5 +1,6 @@
 // Four blades that close in from the edges of a plate, and leave a window between them.
 import ./grid { Cell, Line, side }
+import ./spacing { Spacing }
 
 // The first and last columns and rows that are left uncovered. By default it's wide open.
 pub data Shutter { left: Line = 0, right: Line = side - 1, top: Line = 0, bottom: Line = side - 1 }
@@ -21,6 +22,11 @@ pub fn Shutter.between(corner: Cell, opposite: Cell) -> Shutter {
 
 pub fn Shutter.uncovers(self, cell: Cell) -> Bool {
   @left <= cell.column <= @right and @top <= cell.row <= @bottom
+}
+
+// Whether the window has room for two holes that far apart.
+pub fn Shutter.fits(self, spacing: Spacing) -> Bool {
+  spacing.right.abs() <= @right - @left and spacing.down <= @bottom - @top
 }
 
 // Only an exposure that covers nothing is let off being a shutter test.

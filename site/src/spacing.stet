@@ -19,6 +19,9 @@ pub fn Spacing.between(a: Cell, b: Cell) -> Spacing {
 
 pub fn Spacing.length_squared(self) -> Int { @right * @right + @down * @down }
 
+// The larger of its columns apart and its rows apart.
+pub fn Spacing.reach(self) -> Int { max(@right.abs(), @down) }
+
 // The step from the upper hole to the lower one, as in "3 left, 2 down".
 pub fn Spacing.describe(self) -> Text {
   across = "{@right.abs()} {if @right < 0 { "left" } else { "right" }}"

@@ -1,0 +1,54 @@
+// What each cell of the spacing chart says. The round gives out only what's been paid for, and
+// nothing here can change it.
+import ./light { in_window, pairs_apart }
+import ./plate { Plate }
+import ./round { Round }
+import ./shutter { Shutter }
+import ./spacing { Spacing }
+
+// What's known of the emblem's pairs. Unless it's been read, a cell holds no count to give away.
+pub type Reading = unread | hinted | read(pairs: Int)
+
+// `own` is how many pairs of the player's lit holes have this spacing.
+pub data Entry { spacing: Spacing, emblem: Reading, own: Int }
+
+// Returns none if this shutter's chart has no cell for the spacing. The trial plate is passed by
+// itself, since it isn't the round's while a hole is being dragged.
+pub fn entry(round: Round, trial: Plate, shutter: Shutter, spacing: Spacing) -> Entry? {
+  spec hidden_pairs = pairs_apart(in_window(round.hidden_emblem(), shutter), spacing)
+  spec own_pairs = pairs_apart(in_window(trial, shutter), spacing)
+  spec is_paid_for = round.has_paid_for(shutter, spacing)
+  spec is_hinted = shutter == Shutter {} and round.hints.has(spacing)
+
+  claim (result is none) == not (spacing.is_real() and shutter.fits(spacing))
+
+  // Every count is true of the holes that the shutter lights, and shows just when it's paid for.
+  claim if result is some(found) {
+    found.spacing == spacing and found.own == own_pairs and match found.emblem {
+      :read(pairs) => is_paid_for and pairs == hidden_pairs
+      :hinted => not is_paid_for and is_hinted and hidden_pairs >= 1
+      :unread => not is_paid_for and not is_hinted
+    }
+  }
+
+  if spacing.reach() == 0 or not shutter.fits(spacing) { return none }
+  emblem: Reading = match round.emblem_pairs(shutter, spacing) {
+    some(pairs) => :read(pairs)
+    none => if shutter.is_open() and round.hints.has(spacing) { :hinted } else { :unread }
+  }
+
+  Entry { spacing, emblem, own: light.count_lit_pairs(trial, shutter, spacing) }
+}
+
+pub type Standing = matched | missing | stray
+
+// How the player's count compares with the emblem's, or none if that hasn't been read.
+pub fn Entry.standing(self) -> Standing? {
+  claim (result is none) == (@emblem is :unread | :hinted)
+  claim if @emblem is :read(pairs) {
+    (result == :missing) == (@own < pairs) and (result == :stray) == (@own > pairs)
+  }
+
+  :read(pairs) = @emblem else return none
+  if @own == pairs { :matched } else if @own < pairs { :missing } else { :stray }
+}
