@@ -27,3 +27,17 @@ test "a hint's sketch leans the way that its words say" {
   expect tab.attribute(upper, "cx") == "2" and tab.attribute(lower, "cx") == "-2"
   expect tab.attribute(css(".hints li path"), "d") == "M 2 -4 H -2 V 4"
 }
+
+test "a hint prefers a spacing that the no-shutter chart hasn't read" {
+  tab = open_tab("/?gate=5")
+  tab.click("Ruby")
+  is_shuttered = each(false, true)
+  if is_shuttered { tab.type("Bottom blade", "6") }
+  for button in ["Expose", "Take a hint"] { tab.click(button) }
+  [named] = tab.texts(css(".hints li strong")) else panic("there isn't one hint")
+  if is_shuttered {
+    expect named == "6 right, 1 down"
+  } else {
+    expect named is "3 right, 2 down" | "2 left, 3 down"
+  }
+}

@@ -6,7 +6,7 @@ import ./hint
 import ./light { Light, in_window, pairs_apart }
 import ./plate { Plate }
 import ./shutter { Shutter }
-import ./spacing { Spacing }
+import ./spacing { Spacing, spacings }
 import ./twins
 import ./verdict { Exposure, Verdict, judge }
 
@@ -163,8 +163,16 @@ fn Round.take_hint(edit self) {
   claim @hints.size == old @hints.size + Int(old @has_hint_left())
   claim @cost() == old @cost() + Int(old @has_hint_left())
 
+  // A hint repeats what the no-shutter chart says only once it has nothing else to name.
+  claim every named in @hints[old @hints.size..] {
+    not @has_paid_for(Shutter {}, named) or every other in spacings {
+      not hint.occurs(other, @emblem) or @hints.has(other) or @has_paid_for(Shutter {}, other)
+    }
+  }
+
   if @is_open { return }
-  if hint.choose(@emblem, @trial, @hints) is some(named) { @hints.push(named) }
+  charted = spacings.filter(spacing => @has_read(Shutter {}, spacing))
+  if hint.choose(@emblem, @trial, @hints, charted: charted) is some(named) { @hints.push(named) }
 }
 
 // Whether the trial plate has enough holes and agrees with every picture so far, of which there's
