@@ -42,7 +42,8 @@ dialog::backdrop { background: #02040bcc; backdrop-filter: blur(3px); }
   display: grid;
   grid-template:
     "gate emblem trial plate" auto
-    "gate compare compare plate" 1fr
+    "gate compare compare plate" auto
+    "gate chart chart plate" 1fr
     / minmax(256px, 1.1fr) 1.5fr 1.5fr minmax(256px, 1.1fr);
   gap: 12px;
 }
@@ -65,6 +66,7 @@ dialog::backdrop { background: #02040bcc; backdrop-filter: blur(3px); }
 .trial-wall { grid-area: trial; }
 .plate-panel { --blade-opacity: 0.6; grid-area: plate; margin: 0 24px 0 20px; }
 .comparison { grid-area: compare; }
+.chart-panel { grid-area: chart; justify-self: center; width: min(100%, 460px); }
 
 /* Holds a plate, with the shutter and anything else that lies over it. */
 .mount { position: relative; container-type: inline-size; }
@@ -72,16 +74,33 @@ dialog::backdrop { background: #02040bcc; backdrop-filter: blur(3px); }
 .notebook { display: grid; grid-template-columns: 1fr minmax(0, 420px); gap: 20px 32px; margin: 16px 24px 0; }
 .placeholder { color: var(--frost); font-size: 0.84rem; }
 
+/* With room for it, the walls stand one above the other, and the chart goes beside the plate. */
+@media (width > 1260px) {
+  .bench {
+    grid-template:
+      "gate emblem chart plate" auto
+      "gate trial chart plate" auto
+      "compare trial chart plate" 1fr
+      / minmax(256px, 1.2fr) 1fr 1.88fr minmax(256px, 1.2fr);
+    gap: 8px 36px;
+    --throw: 48px;
+  }
+
+  .wall { gap: 4px; }
+  .gate-panel { margin-right: 12px; }
+  .plate-panel { margin-left: 12px; }
+}
+
 @media (width <= 1000px) {
   main { max-width: 760px; padding: 0 12px 32px; }
-  .bench { grid-template: "emblem trial" "compare compare" "gate plate" / 1fr 1fr; }
+  .bench { grid-template: "emblem trial" "compare compare" "gate plate" "chart chart" / 1fr 1fr; }
   .gate-panel, .plate-panel { justify-self: center; width: min(100% - 52px, 290px); margin: 0; }
   .notebook { grid-template-columns: 1fr; margin: 20px 0 0; }
 }
 
 /* On a phone the walls go between the plates, so that either can be worked while they're in view. */
 @media (width <= 560px) {
-  .bench { grid-template: "gate gate" "emblem trial" "compare compare" "plate plate" / 1fr 1fr; gap: 12px 8px; }
+  .bench { grid-template: "gate gate" "emblem trial" "compare compare" "plate plate" "chart chart" / 1fr 1fr; gap: 12px 8px; }
   .gate-panel { width: 232px; margin-bottom: 6px; }
   .wall h3 { flex-direction: column; font-size: 1rem; }
   .wall { justify-content: space-between; }

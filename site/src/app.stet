@@ -3,6 +3,7 @@ import widgets/toasts
 import widgets/tooltips
 import ./album { Album }
 import ./brief { Brief }
+import ./chart_panel { ChartPanel }
 import ./forge
 import ./game
 import ./gate_panel { GatePanel }
@@ -32,6 +33,7 @@ view Page() {
         <TrialWall/>
         <Comparison/>
         <PlatePanel/>
+        <ChartPanel/>
       </div>
       <div class="notebook"><Album/><HintPanel/></div>
     </main>

@@ -10,7 +10,7 @@ pub table Beam | label: Str | nanometers: F64 | css_color: Literal {
 }
 
 // The least and the greatest reach that a color reads.
-table band_of(beam: Beam) -> (Int, Int) {
+pub table band_of(beam: Beam) -> (Int, Int) {
   :ruby     => (4, 6)
   :amber    => (3, 5)
   :jade     => (2, 4)

@@ -57,3 +57,13 @@ pub fn has_leaning_stripes(tab: BrowserTab, canvas: Str) -> Bool {
   color_in(tab, canvas, 0.5 + across, down).g > 200
     and color_in(tab, canvas, 0.5 - across, down).g < 110
 }
+
+// The chart's cell that many places right of its center and below it.
+pub fn chart_cell(right: Int, down: Int) -> Text { css("#spacing_{right}_{down}") }
+
+// What each cell of the chart says to a screen reader, with a spacing and its reverse listed once.
+pub fn chart_of(tab: BrowserTab) -> List<Text> {
+  cells = tab.texts(css(".spacing .sr-only"))
+  expect cells == cells.reversed()
+  cells[cells.size / 2..].list()
+}

@@ -50,6 +50,12 @@
   .trial-wall .screen::before { left: 100%; scale: -1 1; }
 }
 
+/* Here the chart stands between the plate and its wall, and the gauge is under the gate. */
+@media (width > 1260px) {
+  .comparison { gap: 6px 10px; margin: 6px 12px 0 24px; font-size: 0.78rem; line-height: 1.35; }
+  .trial-wall .screen::before { display: none; }
+}
+
 @media (width <= 560px) {
   .unlit { padding: 8%; font-size: 1rem; }
   .unlit small { font-size: 0.74rem; }

@@ -1,0 +1,163 @@
+import test_tabs { BrowserTab, css, open_blank_tab, open_tab }
+import ./player { chart_cell, chart_of, drag, emblem_wall, gate_face, plate, point_at_cell, punch }
+
+with test_tabs
+
+const crowded_advice = "It’s too crowded to read, so close the shutter further."
+
+// The spacings of which the chart says that the emblem has this many, such as "2" or "unread".
+fn having(tab: BrowserTab, count: Str) -> List<Text> {
+  chart_of(tab).filter(cell => cell.contains(": {count} in")).map(cell => Text(cell.cut(':').0))
+}
+
+// The emblem's count and the player's, as they're drawn, and then how the cell is styled.
+fn look_of(tab: BrowserTab, right: Int, down: Int) -> List<Text> {
+  id = "#spacing_{right}_{down}"
+  tab.texts(css("{id} > b, {id} > small"))
+    + ["unread", "hinted", "matched", "missing", "stray"]
+      .filter(name => tab.count(css("{id}.{name}")) == 1)
+      .map(name => Text(name))
+}
+
+fn spent(tab: BrowserTab) -> List<Text> { tab.texts(css(".brief dd"))[..2].list() }
+
+test "ruby and sapphire read the whole chart between them, whichever beam is chosen afterward" {
+  tab = open_tab("/?gate=5")
+  expect having(tab, "unread").size == 84
+  for button in ["Ruby", "Expose"] { tab.click(button) }
+  expect having(tab, "1") == ["6 right, 1 down", "5 left, 2 down", "4 right, 4 down"]
+  expect having(tab, "0").size == 57 and having(tab, "unread").size == 24
+  expect having(tab, "unread").all(name => not name.bytes.any(digit => digit is '4'..='6'))
+
+  for button in ["Sapphire", "Expose"] { tab.click(button) }
+  expect having(tab, "1").size == 10 and having(tab, "0").size == 74
+  whole = chart_of(tab)
+  tab.click("Jade")
+  expect chart_of(tab) == whole
+  tab.reload()
+  expect chart_of(tab) == whole and spent(tab) == ["2", "0"]
+}
+
+test "a read cell is matched, stray or missing, and an unread one is none of those" {
+  tab = open_tab("/?gate=4")
+  tab.click("Expose")
+  punch(tab, "A1 B1 C1 E1")
+  expect look_of(tab, 4, 0) == ["1", "1", "matched"]
+  expect look_of(tab, 2, 0) == ["0", "2", "stray"]
+  expect look_of(tab, 2, 2) == ["1", "0", "missing"]
+  expect look_of(tab, -1, 0) == ["?", "2", "unread"]
+  expect look_of(tab, 0, 4) == ["0", "0", "matched"]
+  expect look_of(tab, 0, 6) == ["?", "0", "unread"] and look_of(tab, 0, 5) == look_of(tab, 0, 6)
+  expect chart_of(tab)[..2] == [
+    "1 right: unread in the emblem, 2 on your plate",
+    "2 right: 0 in the emblem, 2 on your plate (stray)",
+  ]
+}
+
+test "a crowded exposure reads nothing, and a smaller window has a chart of its own" {
+  tab = open_tab("/?gate=6")
+  for button in ["Sapphire", "Expose"] { tab.click(button) }
+  expect tab.is_visible(emblem_wall()) and tab.texts(css(".comparison strong")) == ["0% alike."]
+  expect spent(tab) == ["1", "0"] and having(tab, "unread").size == 84
+  expect tab.is_visible(crowded_advice)
+
+  drag(tab, gate_face(), ["D1", "G7"])
+  expect not tab.is_visible(crowded_advice) and having(tab, "unread").size == 45
+  expect tab.count(chart_cell(4, 0)) == 0 and tab.count(chart_cell(3, 6)) == 1
+  tab.click("Expose")
+  expect having(tab, "2") == ["2 right", "2 down"]
+  expect having(tab, "1") == [
+    "1 right, 1 down", "3 right, 1 down", "2 left, 2 down", "2 right, 2 down", "1 right, 3 down",
+    "3 right, 3 down",
+  ]
+  expect having(tab, "unread").size == 21
+  expect having(tab, "unread").all(name => any rows in 4..=6 { name.ends_with("{rows} down") })
+
+  drag(tab, gate_face(), ["C1", "G7"])
+  expect having(tab, "unread").size == 58 and chart_of(tab).size == 58
+}
+
+test "six lit holes are read, and seven aren't called crowded until they're exposed" {
+  tab = open_tab("/?gate=9")
+  drag(tab, gate_face(), ["A1", "D4"])
+  for button in ["Sapphire", "Expose"] { tab.click(button) }
+  expect having(tab, "unread") == [] and emblem_pairs(tab) == 15
+
+  drag(tab, gate_face(), ["A1", "E4"])
+  expect not tab.screen().contains("crowded")
+  tab.click("Expose")
+  expect tab.is_visible(crowded_advice) and having(tab, "unread").size == chart_of(tab).size
+  tab.click("Jade")
+  expect tab.is_visible(crowded_advice)
+}
+
+// Each count is drawn twice, once for each direction.
+fn emblem_pairs(tab: BrowserTab) -> Int {
+  tab.texts(css(".spacing b")).sum(count => count.to_int() else panic("a cell is unread")) / 2
+}
+
+test "a hint shows as at least 1, with no shutter only, until its cell is read" {
+  tab = open_tab("/?gate=5")
+  tab.click("Take a hint")
+  expect tab.texts(css(".hints li strong")) == ["6 right, 1 down"]
+  expect having(tab, "at least 1") == ["6 right, 1 down"]
+  expect look_of(tab, 6, 1) == ["≥1", "0", "unread", "hinted"]
+  drag(tab, gate_face(), ["A1", "G6"])
+  expect look_of(tab, 6, 1) == ["?", "0", "unread"] and having(tab, "at least 1") == []
+  for button in ["Open the shutter", "Ruby", "Expose"] { tab.click(button) }
+  expect look_of(tab, 6, 1) == ["1", "0", "missing"]
+}
+
+test "an open gate's chart is all read, however crowded, and its stars are kept" {
+  tab = open_tab("/?gate=9")
+  punch(tab, "D1 B2 F2 D3 A4 C4 D4 E4 G4 D5 B6 F6 D7")
+  for button in ["Try it in the gate", "Stay and play with the light"] { tab.click(button) }
+  expect chart_of(tab).count(cell => cell.ends_with("(matched)")) == 84
+  expect look_of(tab, 4, 0)[0] == "4" and look_of(tab, 2, 0)[0] == "3"
+  expect look_of(tab, 0, 6)[0] == "1" and emblem_pairs(tab) == 78
+  expect tab.is_visible("Gate 9, 3 stars") and tab.count(css(".in-reach")) == 0
+}
+
+test "an exposure that was saved before there was a chart is read" {
+  tab = open_blank_tab()
+  tab.store(
+    :local,
+    "progress",
+    `{"rounds":{"3":{"emblem":{"holes":[{"column":3,"row":1},{"column":1,"row":4},`
+      + `{"column":5,"row":4}]},"trial":{"holes":[]},"exposures":[{"beam":"jade",`
+      + `"shutter":{"left":0,"right":6,"top":0,"bottom":6}}],"hints":[],"is_open":false}}}`,
+  )
+  tab.visit("/?gate=3")
+  expect spent(tab) == ["1", "0"]
+  expect having(tab, "1") == ["4 right", "2 left, 3 down", "2 right, 3 down"]
+}
+
+test "the cells that are outlined before an exposure are those that it reads" {
+  tab = open_tab("/?gate=3")
+  tab.click(each("Ruby", "Amber", "Jade", "Sapphire"))
+  names = tab.texts(css(".in-reach .sr-only")).map(cell => Text(cell.cut(':').0))
+  tab.click("Expose")
+  expect tab.texts(css(".spacing:not(.unread) .sr-only")).map(cell => Text(cell.cut(':').0))
+    == names
+  expect names.size >= 48 and tab.count(css(".in-reach")) == 0
+}
+
+test "my counts follow a hole while it's dragged" {
+  tab = open_tab("/")
+  expect look_of(tab, 1, 2)[1] == "1"
+  point_at_cell(tab, plate(), "D5")
+  tab.pointer_down()
+  point_at_cell(tab, plate(), "A4")
+  expect look_of(tab, 1, 2)[1] == "0" and look_of(tab, -2, 1)[1] == "1"
+}
+
+test "each cell lies as far from the center as its spacing, whatever the shutter leaves out" {
+  tab = open_tab("/")
+  tab.type("Right blade", each("7", "4"))
+  board = tab.bounding_box(css(".cells"))
+  for (right, down) in [(3, 0), (-2, 5), (1, -6)] {
+    box = tab.bounding_box(chart_cell(right, down))
+    expect (box.x - board.x - F64(right + 6) * board.width / 13.0).abs() < 1.0
+    expect (box.y - board.y - F64(down + 6) * board.width / 13.0).abs() < 1.0
+  }
+}
