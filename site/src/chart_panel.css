@@ -27,6 +27,8 @@
   border-radius: 4px;
   font-size: 3.6cqw;
   line-height: 1;
+  cursor: pointer;
+  touch-action: manipulation;
 }
 
 .spacing b { position: absolute; top: 7%; left: 11%; color: #fff; font-weight: 700; }
@@ -46,8 +48,15 @@
 .stray::after { content: "▲"; }
 .hinted b, i.hinted { color: var(--brass); }
 .in-reach { box-shadow: inset 0 0 0 1px color-mix(in srgb, var(--beam) 70%, transparent); }
+.spacing[aria-pressed="true"] { z-index: 1; box-shadow: 0 0 0 2px #fff, 0 0 10px 2px #fff8; }
+.spacing:focus-visible { z-index: 2; outline: 2px dashed var(--ice); outline-offset: 2px; }
+
+@media (hover: hover) {
+  .spacing:hover { filter: brightness(1.35); }
+}
 
 .notes { min-height: 2lh; color: var(--frost); font-size: 0.8rem; line-height: 1.4; }
+.readout strong { color: #fff; font-weight: 400; }
 .crowded { color: #ffb9a8; font-weight: 600; }
 
 .legend { display: flex; flex-wrap: wrap; justify-content: space-between; gap: 2px 8px; margin: 0; padding: 0; color: var(--frost); font-size: 0.72rem; list-style: none; }

@@ -1,4 +1,5 @@
 // The spacing chart, which sets the emblem's pairs of holes beside the player's.
+import extra/data_table/cells
 import ./beam
 import ./chart { Entry }
 import ./game
@@ -25,7 +26,34 @@ fn Place.spacing(self) -> Spacing {
 
 fn Place.id(self) -> HtmlName { "spacing_{@right}_{@down}" }
 
+// The top left cell of the chart, as far as the shutter leaves one.
+live corner = Place {
+  right: lantern.shutter.left - lantern.shutter.right,
+  down: lantern.shutter.top - lantern.shutter.bottom,
+}
+
+// The cell that a key leads to, or none if that's the center, which isn't a spacing.
+fn Place.after(self, move: cells.Move, corner: Place) -> Place? {
+  last = cells.Cell { line: -2 * corner.down, column: -2 * corner.right }
+  center = cells.Cell { line: -corner.down, column: -corner.right }
+  var at = cells.Cell { line: @down - corner.down, column: @right - corner.right }
+  at = at.after(move, last, side - 1)
+  if at == center { at = at.after(move, last, 1) }
+  if at == center { return none }
+  Place { right: at.column + corner.right, down: at.line + corner.down }
+}
+
 pub view ChartPanel() {
+  // The Tab key stops at just one cell, and the arrow keys move on from it.
+  var visited = Place { right: 1, down: 0 }
+  live cursor = if lantern.shutter.fits(@visited.spacing()) { @visited } else { @corner }
+
+  fn step_cursor(event: KeyEvent) {
+    move = cells.move_for(event.key, event.ctrl or event.meta, false) else return
+    event.prevent_default()
+    Window.focus((@cursor.after(move, @corner) else return).id())
+  }
+
   <section class="panel chart-panel" aria-label="Spacing chart">
     <h3>
       "Spacings"
@@ -35,34 +63,40 @@ pub view ChartPanel() {
     </h3>
     <div class="board">
       <Axes/>
-      <div class="cells" role="group" aria-label="Spacings">
-        for place in places key place { <ChartCell place={place}/> }
+      <div class="cells" role="group" aria-label="Spacings" on.keydown={step_cursor(event)}>
+        for place in places key place {
+          <ChartCell place={place} is_tab_stop={place == @cursor} on.visit={@visited = place}/>
+        }
         <div class="center"></div>
       </div>
     </div>
     <div class="notes">
-      <Advice/><p>"The large count is the emblem’s, and the small one is yours."</p>
+      <Advice/><Readout/>
     </div>
     <Legend/>
   </section>
 }
 
-view ChartCell(place: Place) {
+view ChartCell(place: Place, is_tab_stop: Bool, on.visit) {
   live found = chart.entry(game.current, game.trial, lantern.shutter, place.spacing())
   live is_in_reach = game.emblem_light is none and lantern.beam.reaches(place.spacing())
 
   if @found is some(entry) {
-    <div
+    <button
       id={place.id()}
-      class="spacing {entry.standing()?.name else "unread"}"
+      class="plain spacing {entry.standing()?.name else "unread"}"
       class.hinted={entry.emblem == :hinted}
       class.in-reach={@is_in_reach}
       style.grid-column={place.right + side}
       style.grid-row={place.down + side}
+      aria-pressed={game.chosen == entry.spacing}
+      tabindex={if is_tab_stop { 0 } else { -1 }}
+      on.focus={on.visit()}
+      on.click={game.choose(entry.spacing)}
     >
       <span class="sr-only">{describe(entry)}</span>
       <Counts entry={entry}/>
-    </div>
+    </button>
   }
 }
 
@@ -108,6 +142,17 @@ view Advice() {
     } else {
       "{lantern.beam.label} reads {@band.0} to {@band.1} cells out from the center"
       if game.emblem_light is none { ", as outlined." } else { "." }
+    }
+  </p>
+}
+
+view Readout() {
+  <p class="readout" role="status">
+    if game.chosen is some(spacing)
+        and chart.entry(game.current, game.trial, lantern.shutter, spacing) is some(entry) {
+      <strong>{describe(entry)}</strong>
+    } else {
+      "The large count is the emblem’s, and the small one is yours."
     }
   </p>
 }

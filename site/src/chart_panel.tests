@@ -161,3 +161,73 @@ test "each cell lies as far from the center as its spacing, whatever the shutter
     expect (box.y - board.y - F64(down + 6) * board.width / 13.0).abs() < 1.0
   }
 }
+
+fn readout(tab: BrowserTab) -> List<Text> { tab.texts(css(".readout strong")) }
+
+test "choosing a cell names it with both counts, for free, and choosing it again clears it" {
+  tab = open_tab("/?gate=4")
+  tab.click("Expose")
+  punch(tab, "A1 B1 C1 E1")
+  saved = tab.stored(:local, "progress")
+  tab.click(chart_cell(2, -2))
+  expect readout(tab) == ["2 left, 2 down: 1 in the emblem, 0 on your plate (missing)"]
+  expect tab.count(css(".spacing[aria-pressed='true']")) == 2
+  tab.click(chart_cell(1, 0))
+  expect readout(tab) == ["1 right: unread in the emblem, 2 on your plate"]
+  tab.click(chart_cell(each(1, -1), 0))
+  expect readout(tab) == [] and tab.count(css(".spacing[aria-pressed='true']")) == 0
+  expect tab.stored(:local, "progress") == saved
+}
+
+test "a choice goes for good when the shutter closes past it, or the gate is left" {
+  tab = open_tab("/")
+  tab.click(chart_cell(3, 1))
+  tab.type("Right blade", "4")
+  expect readout(tab).size == 1
+  match each("blade", "drag", "leave") {
+    "blade" => tab.type("Right blade", "3")
+    "drag" => drag(tab, gate_face(), ["A2", "G2"])
+    else => for gate in ["Gate 2, 0 stars", "Gate 1, 0 stars"] { tab.click(gate) }
+  }
+
+  expect readout(tab) == []
+  tab.press("o")
+  expect readout(tab) == []
+}
+
+test "a choice outlasts a drag that frames a window with room for it" {
+  tab = open_tab("/")
+  tab.click(chart_cell(3, 1))
+  drag(tab, gate_face(), ["B2", "C2", "E3"])
+  expect tab.is_visible("Uncovered: B2–E3") and readout(tab).size == 1
+}
+
+test "the keys step over the center, stop at the window's edge, and choose a cell" {
+  tab = open_tab("/")
+  tab.focus("Try it in the gate")
+  tab.press("tab")
+  expect tab.is_focused(chart_cell(1, 0))
+  for key in ["left", "down", "down", "enter"] { tab.press(key) }
+  expect readout(tab) == ["1 left, 2 down: unread in the emblem, 0 on your plate"]
+  tab.press("space")
+  expect readout(tab) == []
+
+  // The cell that was last visited is left out of this chart, which is one column wide.
+  drag(tab, gate_face(), ["C1", "C3"])
+  tab.focus("Try it in the gate")
+  for (key, down) in [
+    ("tab", -2), ("up", -2), ("right", -2), ("down", -1), ("down", 1), ("end", 1),
+  ] {
+    tab.press(key)
+    expect tab.is_focused(chart_cell(0, down))
+  }
+}
+
+test "a finger chooses a cell on a phone" {
+  tab = open_blank_tab()
+  tab.add_touch_screen()
+  tab.resize(390, 700)
+  tab.visit("/")
+  tab.tap(chart_cell(1, 2))
+  expect readout(tab) == ["1 right, 2 down: unread in the emblem, 1 on your plate"]
+}

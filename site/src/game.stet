@@ -7,6 +7,7 @@ import ./light { Light }
 import ./plate { Plate }
 import ./round { Round }
 import ./shutter { Shutter }
+import ./spacing { Spacing }
 import ./verdict { Exposure, Verdict }
 
 pub live current = journey.current
@@ -36,16 +37,36 @@ pub live last_verdict = if @last_try is some((tried, verdict)) and tried == @cur
 
 pub var is_celebrating = false
 
+// The spacing that was chosen on the chart.
+var choice: Spacing? = none
+
+pub live chosen = if @choice is some(spacing) and lantern.shutter.fits(spacing) {
+  some(spacing)
+} else {
+  none
+}
+
+// Every drag over the ice begins as a window of one cell, so only the window that it leaves counts.
+task drop_choice {
+  run while @choice != @chosen and not lantern.is_framing
+
+  @choice = none
+}
+
+pub fn choose(spacing: Spacing) { @choice = if @choice == spacing { none } else { some(spacing) } }
+
 task arrive {
   restart on journey.here.id
 
   set_up_bench()
 }
 
-// The lantern is set as it was for the last exposure at this gate, and earlier edits and tries go.
+// The lantern is set as it was for the last exposure at this gate, and earlier edits, tries and
+// choices go.
 pub fn set_up_bench() {
   forget_edits()
   @last_try = none
+  @choice = none
   @is_celebrating = false
   lantern.set(@current.exposures.last() else Exposure { beam: lantern.beam, shutter: Shutter {} })
 }

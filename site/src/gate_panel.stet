@@ -47,6 +47,7 @@ view GateFace() {
   fn begin(event: PointerEvent) {
     if event.button != 0 or (@framing is some(other) and other.pointer != event.id) { return }
     @framing = Framing { pointer: event.id, corner: cell_under(event), before: lantern.shutter }
+    lantern.set_framing(true)
     follow(event)
   }
 
@@ -60,6 +61,7 @@ view GateFace() {
     if @framing is some(framing) and framing.pointer == event.id {
       if is_canceled { lantern.set_shutter(framing.before) }
       @framing = none
+      lantern.set_framing(false)
     }
   }
 

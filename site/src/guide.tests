@@ -1,5 +1,5 @@
 import test_tabs { css, open_tab, role }
-import ./player { punched }
+import ./player { chart_cell, punched }
 
 with test_tabs
 
@@ -50,6 +50,7 @@ test "whatever was done, and wherever, starting over shows just what a first vis
     "A1, A1",
   )
   tab.type("Left blade", "3")
+  tab.click(chart_cell(1, 1))
   for button in buttons.split_text(", ") { tab.click(button) }
   if tab.is_enabled("Try it in the gate") { tab.click("Try it in the gate") }
   for button in ["How to play", "Start over…", "Forget it all"] { tab.click(button) }

@@ -20,6 +20,11 @@ pub live shutter = Shutter {
 
 pub live settings = Exposure { beam: @beam, shutter: @shutter }
 
+// While a drag over the ice is framing a window, the shutter hasn't settled.
+pub var is_framing = false
+
+pub fn set_framing(is_on: Bool) { @is_framing = is_on }
+
 pub fn set_beam(choice: Beam) { @beam = choice }
 
 pub fn set_shutter(window: Shutter) {
