@@ -1,5 +1,6 @@
 // What each cell of the spacing chart says. The round gives out only what's been paid for, and
 // nothing here can change it.
+import ./grid { Cell }
 import ./light { in_window, pairs_apart }
 import ./plate { Plate }
 import ./round { Round }
@@ -51,4 +52,17 @@ pub fn Entry.standing(self) -> Standing? {
 
   :read(pairs) = @emblem else return none
   if @own == pairs { :matched } else if @own < pairs { :missing } else { :stray }
+}
+
+// The lit holes from which a step of this spacing lands on another lit hole.
+pub fn pair_starts(plate: Plate, shutter: Shutter, spacing: Spacing) -> List<Cell> {
+  spec shown = in_window(plate, shutter)
+  claim every from: Cell {
+    result.has(from) == (shown.has(from) and any to in shown {
+      to.column - from.column == spacing.right and to.row - from.row == spacing.down
+    })
+  }
+
+  lit = light.lit_holes(plate, shutter)
+  lit.filter(from => Cell.at(from.column + spacing.right, from.row + spacing.down) is some(to) and lit.has(to))
 }

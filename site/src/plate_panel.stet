@@ -5,6 +5,7 @@ import ./game
 import ./grid { Move }
 import ./journey
 import ./lantern
+import ./marks { Joins }
 import ./plate_editor { PlateEditor }
 import ./round { Round }
 import ./verdict { Verdict }
@@ -28,6 +29,7 @@ pub view PlatePanel() {
         on.change={game.set_trial(value)}
       />
       <lantern.Blades/>
+      <Joins/>
       <Coordinates/>
     </div>
     <button

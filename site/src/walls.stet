@@ -3,6 +3,7 @@ import ./game
 import ./lantern
 import ./light { Light }
 import ./likeness { Likeness }
+import ./marks { StripeLines }
 import ./picture { Picture }
 import ./ruler { Ruler }
 
@@ -24,6 +25,7 @@ pub view EmblemWall() {
           size={picture_size}
           label="The emblem's light"
         />
+        <StripeLines/>
         if @shows_ruler { <Ruler beam={lantern.beam}/> }
       } else {
         <p class="unlit">
@@ -52,8 +54,9 @@ pub view TrialWall() {
         <p class="unlit">
           "No light gets through."<small>"The shutter covers all of your holes."</small>
         </p>
-      } else if @shows_ruler {
-        <Ruler beam={lantern.beam}/>
+      } else {
+        <StripeLines/>
+        if @shows_ruler { <Ruler beam={lantern.beam}/> }
       }
     </div>
   </section>

@@ -6,7 +6,7 @@
 import math { pi, tau }
 import ./grid { side }
 import ./light { Light }
-import ./spacing { spacings }
+import ./spacing { Spacing, spacings }
 
 // A pinhole is round, and this is its width in cells.
 const pinhole_width = 0.62
@@ -35,6 +35,19 @@ pub fn brightness(light: Light, nanometers: F64, size: Size) -> List<F64> {
   }
 
   pixels
+}
+
+// A pair's waves are in step wherever right x + down y is a whole number. For each such stripe that
+// crosses the wall, returns the point of its middle that's nearest to the wall's own, as fractions
+// of the way to the edge.
+pub fn bright_stripes(spacing: Spacing, nanometers: F64) -> List<(F64, F64)> {
+  slip_at_corner = F64(spacing.right.abs() + spacing.down) * reach(nanometers)
+  outermost = (slip_at_corner.ceil().to_int() else panic("a wall has a width")) - 1
+  scale = F64(spacing.length_squared()) * reach(nanometers)
+  List.filled_by(2 * outermost + 1, i => {
+    slip = i - outermost
+    (F64(slip * spacing.right) / scale, F64(slip * spacing.down) / scale)
+  })
 }
 
 // A number for the cosine and the sine of each whole frequency that fits on the grid.

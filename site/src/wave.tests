@@ -4,6 +4,7 @@ import ./grid { Cell }
 import ./light { Light }
 import ./plate { Plate }
 import ./shutter { Shutter }
+import ./spacing { spacings }
 
 // The textbook way: add up one wave from each uncovered hole, and square the result.
 fn summed_waves(plate: Plate, shutter: Shutter, x: F64, y: F64) -> F64 {
@@ -61,4 +62,25 @@ fn count_dark_stripes(drawing: Str, beam: Beam) -> Int {
 test "wider spacings make finer stripes, with one to an order for each cell, in every color" {
   gap = each(1..=6)
   expect count_dark_stripes("o{".".repeat(gap - 1)}o", each(Beam.all)) == gap
+}
+
+test "every bright stripe that crosses the wall is found, where the textbook sum is brightest" {
+  beam = each(Beam.all)
+  edge = 780.0 / beam.nanometers
+  for step in spacings {
+    from = Cell { column: max(-step.right, 0), row: 0 }
+    pair = Plate([from, Cell { column: from.column + step.right, row: step.down }])
+    stripes = bright_stripes(step, beam.nanometers)
+    expect stripes.all(((x, y)) => summed_waves(pair, Shutter {}, x * edge, y * edge) > 3.999)
+
+    // The wall's diagonal crosses them all, so its peaks count them.
+    lean = if step.right < 0 { -1.0 } else { 1.0 }
+    levels = List.filled_by(1001, i => {
+      along = edge * F64(i - 500) / 500.0
+      summed_waves(pair, Shutter {}, lean * along, along)
+    })
+
+    peaks = List.filled_by(999, i => levels[i] < levels[i + 1] and levels[i + 1] >= levels[i + 2])
+    expect stripes.size == peaks.count(is_peak => is_peak)
+  }
 }
