@@ -63,21 +63,21 @@ pub const citadel: List<Gate> = [
   Gate {
     id: "2",
     title: "The Leaning Gate",
-    lesson: "Count the dark stripes that each arm of the ruler crosses. The level arm says how many columns apart two holes are, and the upright arm how many rows.",
+    lesson: "Count the dark stripes that each arm of the ruler crosses. The level arm says how many columns apart two holes are, and the upright arm how many rows. Choose a cell of the chart to see that spacing’s stripes.",
     emblem_name: "The Falling Star",
     emblem: Plate.drawn(". ....o . . . ..o"),
   },
   Gate {
     id: "3",
     title: "The Archers’ Gate",
-    lesson: "Every pair of holes makes its own set of stripes, and stars appear where they cross. Find one pair, then drag a third hole about and watch the gauge.",
+    lesson: "Every pair of holes makes its own set of stripes, and the chart counts the pairs at each spacing. Expose, then punch the spacings that it marks as missing (▼), until none is stray (▲).",
     emblem_name: "The Arrowhead",
     emblem: Plate.drawn(". ...o . . .o...o"),
   },
   Gate {
     id: "4",
     title: "The Windward Gate",
-    lesson: "Too many stars to read? Drag over the ice to close the shutter on part of the emblem. Fewer holes cast a simpler picture.",
+    lesson: "Each color reads only the cells that the chart outlines, and exposures with the same shutter add up. Drag over the ice to close the shutter: fewer holes cast a simpler picture, with a chart of its own.",
     emblem_name: "The Kite",
     emblem: Plate.drawn("...o . .o...o . . . ...o"),
   },
@@ -91,14 +91,14 @@ pub const citadel: List<Gate> = [
   Gate {
     id: "6",
     title: "The Harvest Gate",
-    lesson: "Let your shutter windows overlap. A hole that’s lit in two pictures ties their pieces together.",
+    lesson: "The chart can read an exposure only if it lights six holes or fewer. Let your shutter windows overlap. A hole that’s lit in two pictures ties their pieces together.",
     emblem_name: "The Plough",
     emblem: Plate.drawn(". o.o ...o ....o.o . ....o.o"),
   },
   Gate {
     id: "7",
     title: "The Warden’s Gate",
-    lesson: "Ruby’s long waves spread the finest stripes wide enough to count. Sapphire’s short ones show more of the pattern. Try each on your own plate first, for free.",
+    lesson: "Ruby’s long waves spread the finest stripes wide enough to count. Sapphire’s short ones show more of the pattern. Try each on your own plate for free. One Sapphire exposure can read all of a 4 by 4 window.",
     emblem_name: "The Key",
     emblem: Plate.drawn("..o .o.o ..o . ..o.o . ..o.o"),
   },

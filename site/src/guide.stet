@@ -65,6 +65,26 @@ pub view Guide(on.close) {
       </ol>
       <shortcuts.Sheet class="wide-only" commands={keys.commands}/>
     </div>
+    <section class="chart-guide">
+      <h3>"The spacing chart"</h3>
+      <ul>
+        <li>
+          "Each cell is a step from the center, such as 3 right, 1 down, and its reverse shows the same. It counts the pairs of lit holes that are that step apart: large for the emblem, and small for your plate."
+        </li>
+        <li>
+          "An exposure reads the outlined cells. Sapphire reaches 1 to 3 cells out from the center, Jade 2 to 4, Amber 3 to 5, and Ruby 4 to 6. Exposures add up only if they have exactly the same shutter."
+        </li>
+        <li>
+          "An exposure that lights more than six of the emblem’s holes is too crowded, and reads nothing. Close the shutter further."
+        </li>
+        <li>
+          "A read cell is matched (✓), missing (▼, you have fewer) or stray (▲, you have more). An unread one has a question mark. If a hint has named it, the no-shutter chart shows ≥1, for at least 1."
+        </li>
+        <li>
+          "Choose a cell to see its stripes on the walls and its pairs on your plate, for free. The arrow keys move among the cells, and Enter chooses one."
+        </li>
+      </ul>
+    </section>
     <footer>
       <button class="ghost" on.click={ask_to_start_over()}>"Start over…"</button>
       <button class="primary" on.click={on.close()}>"Back to the gate"</button>

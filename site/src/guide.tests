@@ -1,4 +1,5 @@
 import test_tabs { css, open_tab, role }
+import ./beam { Beam }
 import ./player { chart_cell, punched }
 
 with test_tabs
@@ -8,6 +9,16 @@ test "the specimens are spaced as their captions say" {
   tab.click("How to play")
   for holes in ["C4, E4", "B4, G4", "C3, E6"] {
     expect tab.is_visible(role(:img, "Its holes: {holes}"))
+  }
+}
+
+test "the guide gives each color's real reach" {
+  tab = open_tab("/")
+  tab.click("How to play")
+  words = tab.texts(css(".chart-guide"))[0].replace(" reaches", "")
+  for color in Beam.all {
+    (least, greatest) = beam.band_of(color)
+    expect words.contains("{color.label} {least} to {greatest}")
   }
 }
 
