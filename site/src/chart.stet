@@ -58,11 +58,15 @@ pub fn Entry.standing(self) -> Standing? {
 pub fn pair_starts(plate: Plate, shutter: Shutter, spacing: Spacing) -> List<Cell> {
   spec shown = in_window(plate, shutter)
   claim every from: Cell {
-    result.has(from) == (shown.has(from) and any to in shown {
-      to.column - from.column == spacing.right and to.row - from.row == spacing.down
-    })
+    result.has(from)
+      == (shown.has(from) and any to in shown {
+        to.column - from.column == spacing.right and to.row - from.row == spacing.down
+      })
   }
 
   lit = light.lit_holes(plate, shutter)
-  lit.filter(from => Cell.at(from.column + spacing.right, from.row + spacing.down) is some(to) and lit.has(to))
+  lit.filter(
+    from => Cell.at(from.column + spacing.right, from.row + spacing.down) is some(to)
+      and lit.has(to)
+  )
 }

@@ -43,3 +43,54 @@ test "a window has cells for just the spacings between its own cells" (corner: C
 
   expect entry(Round(Plate()), Plate(), shutter, Spacing { right: 0, down: 0 }) is none
 }
+
+fn lit(plate: Plate, shutter: Shutter) -> List<Cell> {
+  plate.holes.filter(hole => shutter.uncovers(hole))
+}
+
+fn pairs_in(holes: [Cell], step: Spacing) -> Int {
+  holes.count(
+    from => holes.any(to => (to.column - from.column, to.row - from.row) == (step.right, step.down))
+  )
+}
+
+test "after any plays, each cell says what a plain count and the list of exposures give" (
+  hidden: List<Cell>,
+  own: List<Cell>,
+  window: Shutter,
+  plays: List<(Beam?, Bool)>,
+) {
+  (emblem, trial) = (Plate(hidden), Plate(own))
+  var round = Round(emblem), shots = List<(Beam, Shutter)>()
+  for (color, is_shuttered) in plays {
+    if color is some(beam) {
+      shutter = if is_shuttered { window } else { Shutter {} }
+      round.play(:expose(Exposure { beam, shutter }))
+      shots.push((beam, shutter))
+    } else {
+      round.play(:take_hint)
+    }
+  }
+
+  for shutter in [window, Shutter {}] {
+    beams = shots.filter(shot => shot.1 == shutter).map(shot => shot.0)
+    is_crowded = not beams.is_empty() and lit(emblem, shutter).size >= 7
+    expect round.is_crowded(shutter) == is_crowded
+    for step in spacings {
+      found = entry(round, trial, shutter, step) else continue
+      reach = max(step.right.abs(), step.down)
+      readers =
+        [Beam.sapphire, Beam.jade, Beam.amber, Beam.ruby][max(reach - 3, 0)..min(reach, 4)].list()
+      expected: Reading = if not is_crowded and beams.any(beam => readers.has(beam)) {
+        :read(pairs_in(lit(emblem, shutter), step))
+      } else if shutter == Shutter {} and round.hints.has(step) {
+        :hinted
+      } else {
+        :unread
+      }
+
+      expect found.emblem == expected and found.own == pairs_in(lit(trial, shutter), step)
+      expect pair_starts(trial, shutter, step).size == found.own
+    }
+  }
+}

@@ -1,5 +1,7 @@
 import test_tabs { BrowserTab, css, open_blank_tab, open_tab }
-import ./player { chart_cell, chart_of, drag, emblem_wall, gate_face, plate, point_at_cell, punch }
+import ./plate { Plate }
+import ./player { chart_cell, chart_of, drag, emblem_wall, gate_face, point_at_cell, punch }
+import ./seal
 
 with test_tabs
 
@@ -145,9 +147,9 @@ test "the cells that are outlined before an exposure are those that it reads" {
 test "my counts follow a hole while it's dragged" {
   tab = open_tab("/")
   expect look_of(tab, 1, 2)[1] == "1"
-  point_at_cell(tab, plate(), "D5")
+  point_at_cell(tab, player.plate(), "D5")
   tab.pointer_down()
-  point_at_cell(tab, plate(), "A4")
+  point_at_cell(tab, player.plate(), "A4")
   expect look_of(tab, 1, 2)[1] == "0" and look_of(tab, -2, 1)[1] == "1"
 }
 
@@ -230,4 +232,20 @@ test "a finger chooses a cell on a phone" {
   tab.visit("/")
   tab.tap(chart_cell(1, 2))
   expect readout(tab) == ["1 right, 2 down: unread in the emblem, 1 on your plate"]
+}
+
+test "two emblems that agree in all that's been read have the same chart, whatever is chosen" {
+  var charts = List<List<Text>>()
+
+  // Jade reads only "2 right" in each, since the last hole is 5 or 6 rows from the others.
+  for drawing in ["o.o . . . . . o", "o.o . . . . ......o"] {
+    tab = open_tab("/?gate={seal.write(Plate.drawn(drawing))}")
+    for button in ["Expose", "A1", "A7", "Ruby", chart_cell(0, 6)] { tab.click(button) }
+    expect having(tab, "1") == ["2 right"]
+    charts.push(
+      tab.texts(css(".chart-panel, .spacing b, .faint, .in-reach, .unread, .hinted, .matched"))
+    )
+  }
+
+  expect charts[0] == charts[1]
 }

@@ -53,7 +53,9 @@ task drop_choice {
   @choice = none
 }
 
-pub fn choose(spacing: Spacing) { @choice = if @choice == spacing { none } else { some(spacing) } }
+pub fn choose(spacing: Spacing) {
+  @choice = if @choice == spacing { none } else { some(spacing) }
+}
 
 task arrive {
   restart on journey.here.id

@@ -2,6 +2,7 @@
 // none of the game's code.
 import random
 import test_tabs { BrowserTab, css, open_tab }
+import ./player { chart_cell, chart_of }
 
 with test_tabs
 
@@ -58,6 +59,64 @@ fn hint_words(down: Int, right: Int) -> Text {
 fn Work.agrees_in(self, shot: Shot) -> Bool {
   (hidden, own) = (lit(@emblem, shot.opening), lit(@trial, shot.opening))
   hidden.size == own.size and stripes(hidden) == stripes(own)
+}
+
+// Whether the chart of that opening has read this step. These emblems are too small to be crowded.
+fn Work.has_read(self, opening: Opening, down: Int, right: Int) -> Bool {
+  reach = max(down, right.abs())
+  @is_open or @shots.any(shot => {
+    shot.opening == opening and if shot.color == "Jade" { 2 <= reach <= 4 } else { reach >= 4 }
+  })
+}
+
+fn Work.chart(self, opening: Opening, hints: [Text]) -> List<Text> {
+  (hidden, own) = (stripes(lit(@emblem, opening)), stripes(lit(@trial, opening)))
+  var cells = List<Text>()
+  for down in 0..=opening.bottom - opening.top {
+    for right in opening.left - opening.right..=opening.right - opening.left {
+      if (down, right) <= (0, 0) { continue }
+      words = hint_words(down, right)
+      wanted = hidden.count(step => step == (down, right))
+      had = own.count(step => step == (down, right))
+      cells.push(
+        if @has_read(opening, down, right) {
+          standing = if had < wanted {
+            "missing"
+          } else if had > wanted {
+            "stray"
+          } else {
+            "matched"
+          }
+
+          "{words}: {wanted} in the emblem, {had} on your plate ({standing})"
+        } else if opening == :whole and hints.has(words) {
+          "{words}: at least 1 in the emblem, {had} on your plate"
+        } else {
+          "{words}: unread in the emblem, {had} on your plate"
+        }
+      )
+    }
+  }
+
+  cells
+}
+
+// Takes a hint, and expects none that was left to have been a better one.
+fn take_best_hint(tab: BrowserTab, work: Work) {
+  named = tab.texts(css(".hints li strong"))
+  tab.click("Take a hint")
+  newest = tab.texts(css(".hints li strong"))[named.size]
+  ranked = stripes(work.emblem)
+    .filter(((down, right)) => not named.has(hint_words(down, right)))
+    .map(
+      ((down, right)) => (
+        not work.has_read(:whole, down, right),
+        not stripes(work.trial).has((down, right)),
+        down * down + right * right,
+        hint_words(down, right) == newest,
+      )
+    )
+  expect ranked.max()?.3 == true
 }
 
 fn turned(holes: [Spot]) -> List<Spot> { holes.map(((x, y)) => (6 - x, 6 - y)) }
@@ -147,6 +206,7 @@ fn expect_page_to_show(seat: Seat, work: Work) {
   hints = tab.texts(css(".hints li strong"))
   true_hints = stripes(work.emblem).map(((down, right)) => hint_words(down, right))
   expect Set.of(hints).size == work.hints and hints.all(hint => true_hints.has(hint))
+  expect chart_of(tab) == work.chart(seat.shot.opening, hints)
 }
 
 // Returns how each try ended.
@@ -162,8 +222,11 @@ fn play_at_random(seed: u64, steps: Int) -> List<Outcome> {
     })
   }
 
-  for _ in 0..steps {
+  for step in 0..steps {
     edit seat = seats[rng.below(2)]
+
+    // Using the chart changes nothing that the model knows of.
+    if step % 4 == 0 { seat.tab.click(chart_cell(step % 3 + 1, step % 7 - 3)) }
     if rng.below(if works[seat.gate].is_open { 2 } else { 10 }) == 0 {
       seat.gate = (seat.gate + 1 + rng.below(2)) % works.size
       seat.tab.click(css(".citadel a[href='?gate={first_gate + seat.gate}']"))
@@ -181,7 +244,7 @@ fn play_at_random(seed: u64, steps: Int) -> List<Outcome> {
         }
       }
       3 => if not work.is_open and work.hints < Set.of(stripes(work.emblem)).size {
-        seat.tab.click("Take a hint")
+        take_best_hint(seat.tab, work)
         work.hints += 1
       } else {
         expect seat.tab.is_disabled("Take a hint")
