@@ -1,7 +1,7 @@
 // What each cell of the spacing chart says. The round gives out only what's been paid for, and
 // nothing here can change it.
 import ./grid { Cell }
-import ./light { in_window, pairs_apart }
+import ./light { Light, in_window, pairs_apart }
 import ./plate { Plate }
 import ./round { Round }
 import ./shutter { Shutter }
@@ -33,12 +33,46 @@ pub fn entry(round: Round, trial: Plate, shutter: Shutter, spacing: Spacing) -> 
   }
 
   if spacing.reach() == 0 or not shutter.fits(spacing) { return none }
+  if shutter.is_open() and round.hints.has(spacing) {
+    prove identical(in_window(round.hidden_emblem(), shutter), round.hidden_emblem().holes)
+    proof light.a_pair_is_counted(round.hidden_emblem().holes, spacing)
+  }
+
   emblem: Reading = match round.emblem_pairs(shutter, spacing) {
     some(pairs) => :read(pairs)
     none => if shutter.is_open() and round.hints.has(spacing) { :hinted } else { :unread }
   }
 
   Entry { spacing, emblem, own: light.count_lit_pairs(trial, shutter, spacing) }
+}
+
+// No lit pair goes uncounted, on either plate, for want of a cell.
+pub proof fn no_pair_is_left_out(plate: Plate, shutter: Shutter, spacing: Spacing) {
+  require not shutter.fits(spacing)
+  claim pairs_apart(in_window(plate, shutter), spacing) == 0
+}
+
+// If the pictures and hints that were paid for can't tell two emblems apart, nor can any chart.
+pub proof fn tells_nothing_unpaid(
+  one: Round,
+  other: Round,
+  trial: Plate,
+  shutter: Shutter,
+  spacing: Spacing,
+) {
+  require not one.is_open and not other.is_open
+  require one.exposures == other.exposures and one.hints == other.hints
+  require every exposure in one.exposures {
+    Light.through(one.hidden_emblem(), exposure.shutter)
+      == Light.through(other.hidden_emblem(), exposure.shutter)
+  }
+
+  claim entry(one, trial, shutter, spacing) == entry(other, trial, shutter, spacing)
+  claim one.is_crowded(shutter) == other.is_crowded(shutter)
+
+  if spacing.is_real() and one.exposures.any(exposure => exposure.shutter == shutter) {
+    light.no_difference_is_missed(one.hidden_emblem(), other.hidden_emblem(), shutter, spacing)
+  }
 }
 
 pub type Standing = matched | missing | stray

@@ -54,6 +54,9 @@ task drop_choice {
 }
 
 pub fn choose(spacing: Spacing) {
+  // Every play is saved, so this can't cost anything or change the plate.
+  claim never uses Storage.set
+
   @choice = if @choice == spacing { none } else { some(spacing) }
 }
 

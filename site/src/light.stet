@@ -98,6 +98,19 @@ pub proof fn no_difference_is_missed(plate: Plate, other: Plate, shutter: Shutte
   spacing.each_is_listed_once()
 }
 
+// Two holes that are this far apart count as at least one pair.
+pub proof fn a_pair_is_counted(holes: [Cell], step: Spacing) {
+  require any from in holes {
+    any to in holes {
+      to.column - from.column == step.right and to.row - from.row == step.down
+    }
+  }
+
+  claim pairs_apart(holes, step) >= 1
+
+  prove any from in holes { steps_from(from, holes, step) >= 1 }
+}
+
 pub proof fn each_pair_has_two_ends(holes: [Cell], spacing: Spacing) {
   require spacing.is_real()
   claim count_ends(holes, spacing) == 2 * pairs_apart(holes, spacing)

@@ -172,6 +172,8 @@ fn Round.take_hint(edit self) {
 
   if @is_open { return }
   charted = spacings.filter(spacing => @has_read(Shutter {}, spacing))
+  proof spacing.each_is_listed_once()
+  prove every other in spacings { charted.has(other) == @has_paid_for(Shutter {}, other) }
   if hint.choose(@emblem, @trial, @hints, charted: charted) is some(named) { @hints.push(named) }
 }
 
