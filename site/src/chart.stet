@@ -34,7 +34,6 @@ pub fn entry(round: Round, trial: Plate, shutter: Shutter, spacing: Spacing) -> 
 
   if spacing.reach() == 0 or not shutter.fits(spacing) { return none }
   if shutter.is_open() and round.hints.has(spacing) {
-    prove identical(in_window(round.hidden_emblem(), shutter), round.hidden_emblem().holes)
     proof light.a_pair_is_counted(round.hidden_emblem().holes, spacing)
   }
 

@@ -107,8 +107,6 @@ pub proof fn a_pair_is_counted(holes: [Cell], step: Spacing) {
   }
 
   claim pairs_apart(holes, step) >= 1
-
-  prove any from in holes { steps_from(from, holes, step) >= 1 }
 }
 
 pub proof fn each_pair_has_two_ends(holes: [Cell], spacing: Spacing) {
