@@ -139,6 +139,8 @@ view Advice() {
       "The gate is open, so every cell is read."
     } else if @is_crowded {
       "It’s too crowded to read, so close the shutter further."
+    } else if @corner.spacing().reach() < @band.0 {
+      "This window is too small for {lantern.beam.label} to read any cell."
     } else {
       "{lantern.beam.label} reads {@band.0} to {@band.1} cells out from the center"
       if game.emblem_light is none { ", as outlined." } else { "." }

@@ -144,6 +144,21 @@ test "the cells that are outlined before an exposure are those that it reads" {
   expect names.size >= 48 and tab.count(css(".in-reach")) == 0
 }
 
+test "the chart says when a window has no cell within the beam's reach" {
+  tab = open_tab("/?gate=3")
+  tab.click("Ruby")
+  for (corner, advice) in [
+    ("D5", "Ruby reads 4 to 6 cells out from the center, as outlined."),
+    ("D4", "This window is too small for Ruby to read any cell."),
+    ("A1", "This window is too small for Ruby to read any cell."),
+  ] {
+    drag(tab, gate_face(), ["A1", corner])
+    expect tab.texts(css(".advice")) == [advice]
+  }
+
+  expect chart_of(tab) == []
+}
+
 test "my counts follow a hole while it's dragged" {
   tab = open_tab("/")
   expect look_of(tab, 1, 2)[1] == "1"
