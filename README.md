@@ -8,11 +8,13 @@ as you can.
    gives you one picture.
 2. Click your own plate to punch holes, and drag to move them. It gets the same beam and shutter for
    free, and a gauge says how alike the two lights are.
-3. When they agree, **try it in the gate**.
+3. Read the **spacing chart**, which says how many pairs of holes lie how far apart, in the emblem
+   and on your plate.
+4. When they agree, **try it in the gate**.
 
 There are nine gates, and random wild ones after that. The forge shows any pattern in moonlight, and
 seals it in a link for a friend. Your progress and the forge's emblem stay in your browser. "How to
-play" explains the stripes, and lists the keys.
+play" explains the stripes and the chart, and lists the keys.
 
 It's written in Stet, whose pages are experimental. It has been tried only in Chromium.
 
@@ -64,8 +66,8 @@ These must always hold:
 
 ## The rules, and how each is kept
 
-**Holes occupy whole grid cells.** A hole is a cell of a 7 by 7 grid, and there's no way to write one
-that's anywhere else. It's proved that no cell is punched twice.
+**Holes occupy whole grid cells.** A hole is a cell of a 7 by 7 grid, and there's no way to write
+one that's anywhere else. It's proved that no cell is punched twice.
 
 **Both plates use the same wave calculation.** There's only one, which takes a plate and a shutter.
 It counts the lit holes and their spacings in whole numbers, so lights are compared exactly. It's
@@ -86,7 +88,26 @@ proved, for every emblem, answer and list of exposures:
 
 **Hints name only a spacing that really occurs between two hidden holes.** That's proved of every
 hint at a gate, against that gate's own emblem, whatever has been saved. It's also proved that hints
-don't run out until every spacing has been named. A hint's words and its sketch are only tested.
+don't run out until every spacing has been named. It's proved that a hint names what the no-shutter
+chart has read only when nothing else is left. The rest of its order, its words and its sketch are
+only tested.
+
+**The chart is true, and tells nothing unpaid for.** These are proved of what a cell holds, for
+every emblem, plate, shutter and list of exposures:
+
+- Both counts are those of the holes that the shutter lights, and no lit pair lacks a cell.
+- The emblem's count is given exactly when the gate is open, or when the shutter lights at most six
+  of its holes and has been exposed in a color that reaches the cell. Any other cell holds no count.
+- "At least 1" is true, and is given exactly for a hinted, unread spacing with no shutter.
+- A window is called crowded exactly when it's been exposed at a shut gate and lights over six holes.
+- Two shut gates with the same pictures and hints have the same chart, whatever they hide.
+- A cell is missing, stray or matched just as its two counts say, and only if it's read.
+- The pairs that are picked to be joined are just the lit ones with the chosen spacing.
+
+The compiler checks that choosing a cell saves nothing, so it makes no play. That the chart's
+buttons do nothing else is only tested. So is all that the page draws: that it gives the chart the
+present shutter and plate, which cells it leaves out or outlines, the lines and the joins, and when
+a choice is cleared.
 
 **What's been paid for stays paid for.** A play is an exposure, a hint, a change to the plate or a
 try. These are proved of every play, at every gate:
@@ -106,10 +127,12 @@ yes. A random wild gate is proved to be shut. Its size, and that the draw ends, 
 
 They cover the rules and the saved progress, up to progress.stet. The compiler checks that the page
 saves only through `journey.make`, `journey.start_over` and `forge.save`, and that no view can play
-a round in any other way. Those three functions are only tested, and so is all that's above them:
-which play a button makes and at which gate, Undo, the gauge, the wording, and all that the page
-draws and does with a pointer. One test plays the page at random in two tabs, beside a plain model
-of the rules, and another does that with the forge.
+a round in any other way. It's proved that `forge.save` never writes the key that holds the gates'
+progress. Otherwise those three functions are only tested, and so is all that's above them: which
+play a button makes and at which gate, Undo, the gauge, the wording, and all that the page draws and
+does with a pointer. One test plays the page at random in two tabs, beside a plain model of the
+rules and the chart, and another does that with the forge. No test can read a style's color, so the
+chart's colors and marks, and the try button under the pointer, were only looked at.
 
 It's proved that a gate starts shut and unpaid for, with its own starting plate, and that a link's
 gate hides an emblem whose seal is that link. That no starting plate is an answer is only tested. So
@@ -142,6 +165,11 @@ milliseconds, one play may be lost. A browser that's killed can lose the last mi
   wild gate always leads to the first that's shut.
 - A random wild gate is never one that you've opened. If the draw finds no shut one of the size that
   was asked for, it tries the next size toward half full.
+- A drag over the ice begins as a window of one cell, so only the window that it ends on can clear
+  the chart's choice. A spacing and its reverse are one choice.
+- "Try it in the gate" is solid gold only while your plate looks right and no refusal is showing.
+- On a screen over 1260 wide the walls stand one above the other, and are smaller, so that the chart
+  fits beside the plate. On a narrower one the chart goes below.
 - The emblem is hidden from a player, but not from someone who reads the page's code or storage.
 
 ## The code
@@ -150,7 +178,7 @@ It's all in site/src, with each file's tests and styles beside it.
 
 | Files | What they have |
 |-|-|
-| grid, plate, shutter, spacing, light, verdict, hint, round | The rules and their claims, with no page in them |
+| grid, plate, shutter, spacing, light, verdict, hint, round, chart | The rules and their claims, with no page in them |
 | twins | The proof that an open shutter can't see a shift or a half turn |
 | beam, wave, film, likeness | From a light to pixels, and to the gauge |
 | gate, seal, grip | The gates and their par, the links, and what a press on a plate means |
@@ -162,4 +190,6 @@ It's all in site/src, with each file's tests and styles beside it.
 The page uses Stet's look, icons, dialog, toasts, tooltips, shortcuts, range_slider and extra/undo.
 It leaves extra/zoomable, since the two walls have to stay at one scale and the beam's color is the
 game's zoom. It leaves widgets/list_keys, which moves along one line where a plate has two
-directions, and widgets/tabs, since each gate has an address and so is a link.
+directions, and widgets/tabs, since each gate has an address and so is a link. The chart takes its
+keys from extra/data_table/cells. It leaves extra/data_table itself and its grid, which list records
+under headings to sort and edit, where the chart is a map around a center.
