@@ -23,6 +23,16 @@ It's written in Stet, whose pages are experimental. It has been tried only in Ch
     stet prove
     stet release        # writes the site to site/dist
 
+## Open question
+
+**What should a hint do when it's aimed at a spacing that the emblem doesn't have?** The ticket says
+that it names the chosen spacing, but the brief says that hints name only one that really occurs,
+and the brief wins. Refusing it for free, or leaving "Aimed at" off the line, would tell you about
+the emblem for nothing. So it costs one, and names what an unaimed hint would. The line warns of
+that at every cell alike. The miss isn't recorded, so the cell stays "?" and still aims the next
+hint. Should a miss be kept, and show as 0 on the chart? That would be a new kind of hint, and a
+change to the brief.
+
 ## Decided
 
 The owner has settled these as they're built.
@@ -53,8 +63,14 @@ reverse. A cell says how many pairs of lit holes have that spacing, in the emble
 - Choosing a cell names it with both counts, draws lines along its bright stripes on each lit wall,
   and joins your lit pairs that have it. Choosing it again, closing the shutter past it or leaving
   the gate clears the choice.
-- A hinted spacing that's unread shows "at least 1", on the no-shutter chart only. A hint prefers a
-  spacing which that chart hasn't read, then one that your plate lacks, and then the widest.
+- A hinted spacing that's unread shows "at least 1", on the no-shutter chart only. A hint that isn't
+  aimed prefers a spacing which that chart hasn't read, then one that your plate lacks, and then the
+  widest.
+- A chosen cell aims the hint, unless its spacing has been named, the no-shutter chart has read it,
+  or "Take a hint" is disabled. The beam, the shutter and your plate make no difference. The line
+  beside the button says where it's aimed.
+- An aimed hint names that spacing if the emblem has it, and otherwise what an unaimed one would.
+  Either way it's then like any other hint, and the cell stays chosen.
 
 These must always hold:
 
@@ -63,6 +79,9 @@ These must always hold:
   cell looks the same whatever is hidden, and nothing says that a window is crowded before it's
   exposed.
 - Using the chart costs nothing, and never changes your plate or what the gate accepts.
+- A hint costs one and names a spacing that really occurs, aimed or not. Until it's paid for,
+  nothing says whether the emblem has the spacing that it's aimed at.
+- With no cell chosen, hints come in the order above.
 
 ## The rules, and how each is kept
 
