@@ -68,7 +68,7 @@ test "after any plays, each cell says what a plain count and the list of exposur
       round.play(:expose(Exposure { beam, shutter }))
       shots.push((beam, shutter))
     } else {
-      round.play(:take_hint)
+      round.play(:take_hint(none))
     }
   }
 

@@ -158,7 +158,15 @@ pub fn Round.has_hint_left(self) -> Bool {
   not @is_open and hint.choose(@emblem, @trial, @hints) is not none
 }
 
-fn Round.take_hint(edit self) {
+// The spacing that choosing this cell of the chart aims a hint at, if any. Choosing is free, so
+// this mustn't ask whether the emblem has that spacing.
+pub fn Round.hint_aim(self, chosen: Spacing?) -> Spacing? {
+  spacing = try chosen
+  if @hints.has(spacing) or @has_read(Shutter {}, spacing) or not @has_hint_left() { return none }
+  spacing
+}
+
+fn Round.take_hint(edit self, chosen: Spacing? = none) {
   claim identical(self, Round { ..old self, hints: @hints })
   claim @hints.size == old @hints.size + Int(old @has_hint_left())
   claim @cost() == old @cost() + Int(old @has_hint_left())
@@ -171,6 +179,13 @@ fn Round.take_hint(edit self) {
   }
 
   if @is_open { return }
+
+  // A hint has to be true, so one that's aimed at a spacing which the emblem lacks names another.
+  if @hint_aim(chosen) is some(aimed) and hint.occurs(aimed, @emblem) {
+    @hints.push(aimed)
+    return
+  }
+
   charted = spacings.filter(spacing => @has_read(Shutter {}, spacing))
   proof spacing.each_is_listed_once()
   prove every other in spacings { charted.has(other) == @has_paid_for(Shutter {}, other) }
@@ -213,7 +228,7 @@ fn Round.try_gate(edit self) -> Verdict {
 }
 
 // All that a player can do to a round.
-pub type Play = expose(Exposure) | take_hint | set_trial(Plate) | try_gate
+pub type Play = expose(Exposure) | take_hint(chosen: Spacing?) | set_trial(Plate) | try_gate
 
 // Returns the verdict, if the play was a try.
 pub fn Round.play(edit self, play: Play) -> ignorable Verdict? {
@@ -221,7 +236,7 @@ pub fn Round.play(edit self, play: Play) -> ignorable Verdict? {
 
   match play {
     :expose(exposure) => @expose(exposure)
-    :take_hint => @take_hint()
+    :take_hint(chosen) => @take_hint(chosen: chosen)
     :set_trial(trial) => @set_trial(trial)
     :try_gate => return @try_gate()
   }
@@ -236,7 +251,7 @@ pub spec fn Round.shows(self, play: Play, before: Round) -> Bool {
     :expose(exposure) => @exposures.has(exposure)
       and @cost() == before.cost() + Int(not before.exposures.has(exposure))
       and identical(self, Round { ..before, exposures: @exposures })
-    :take_hint => @cost() == before.cost() + Int(before.has_hint_left())
+    :take_hint(_) => @cost() == before.cost() + Int(before.has_hint_left())
       and identical(self, Round { ..before, hints: @hints })
     :set_trial(trial) => identical(self, Round { ..before, trial })
     :try_gate => identical(self, Round { ..before, is_open: @is_open })

@@ -1,6 +1,7 @@
 import ./beam { Beam }
 import ./plate { Plate }
 import ./shutter { Shutter }
+import ./spacing { Spacing, spacings }
 import ./verdict { Exposure }
 
 const emblem = Plate.drawn("o..o .o..")
@@ -26,6 +27,37 @@ test "three holes give three hints, and asking for more is free" {
   var round = Round(emblem)
   for _ in 0..5 { round.take_hint() }
   expect round.cost() == 3 and not round.has_hint_left()
+}
+
+// The emblem's spacings, in the order that unaimed hints name them.
+const widest = Spacing { right: 3, down: 0 }
+const middle = Spacing { right: -2, down: 1 }
+const narrowest = Spacing { right: 1, down: 1 }
+
+test "every cell aims a hint, which names it if it's true, and otherwise the usual one" {
+  chosen = each(spacings)
+  var round = Round(emblem)
+  expect round.hint_aim(chosen) == chosen
+  round.take_hint(chosen: chosen)
+  expect round.hints == [if [middle, narrowest].has(chosen) { chosen } else { widest }]
+  expect round.cost() == 1
+}
+
+test "a spacing that's been named aims nothing, and nor does any once all have been" {
+  var round = Round(emblem)
+  for _ in 0..4 { round.take_hint(chosen: narrowest) }
+  expect round.hints == [narrowest, widest, middle] and round.cost() == 3
+  expect spacings.all(chosen => round.hint_aim(chosen) is none)
+}
+
+test "what the no-shutter chart has read aims nothing, but what a window has read does" {
+  var round = Round(emblem)
+  round.expose(Exposure { beam: :jade, shutter: Shutter { right: 3 } })
+  expect round.hint_aim(middle) == middle
+  round.expose(whole)
+  expect round.hint_aim(middle) is none and round.hint_aim(narrowest) == narrowest
+  round.take_hint(chosen: middle)
+  expect round.hints == [narrowest]
 }
 
 test "a shutter test that's taken after a refusal still counts against a shifted answer" {
@@ -54,6 +86,7 @@ test "nothing changes once the gate is open" {
   opened = round
   round.expose(Exposure { beam: :jade, shutter: Shutter { right: 3 } })
   round.take_hint()
+  round.take_hint(chosen: narrowest)
   round.set_trial(Plate())
   expect round == opened
 }
