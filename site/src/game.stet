@@ -81,7 +81,7 @@ pub fn forget_edits() { @history.clear() }
 
 pub fn expose() { journey.make(:expose(lantern.settings)) }
 
-pub fn take_hint() { journey.make(:take_hint(none)) }
+pub fn take_hint() { journey.make(:take_hint(@chosen)) }
 
 pub fn try_gate() {
   verdict = journey.make(:try_gate) else panic("a try has a verdict")

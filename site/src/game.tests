@@ -35,8 +35,8 @@ data Work {
   is_open: Bool = false,
 }
 
-// A tab, the gate that it's at, and how its lantern is set.
-data Seat { tab: BrowserTab, gate: Int, shot: Shot }
+// A tab, the gate that it's at, how its lantern is set, and the step that's chosen on its chart.
+data Seat { tab: BrowserTab, gate: Int, shot: Shot, choice: (Int, Int)? = none }
 
 const first_shot = Shot { color: "Jade", opening: :whole }
 
@@ -101,11 +101,42 @@ fn Work.chart(self, opening: Opening, hints: [Text]) -> List<Text> {
   cells
 }
 
-// Takes a hint, and expects none that was left to have been a better one.
-fn take_best_hint(tab: BrowserTab, work: Work) {
+fn Opening.has_room(self, step: (Int, Int)) -> Bool {
+  step.0 <= @bottom - @top and step.1.abs() <= @right - @left
+}
+
+fn Seat.set_shot(edit self, shot: Shot) {
+  @shot = shot
+  if @choice is some(step) and not shot.opening.has_room(step) { @choice = none }
+}
+
+fn Seat.choose(edit self, down: Int, right: Int) {
+  @tab.click(chart_cell(right, down))
+  step = max((down, right), (-down, -right))
+  @choice = if @choice == step { none } else { some(step) }
+}
+
+fn Work.has_hint_left(self) -> Bool { not @is_open and @hints < Set.of(stripes(@emblem)).size }
+
+// The step that a hint is aimed at, given those that have been named.
+fn target(seat: Seat, work: Work, named: [Text]) -> (Int, Int)? {
+  (down, right) = try seat.choice
+  is_known = named.has(hint_words(down, right)) or work.has_read(:whole, down, right)
+  if work.has_hint_left() and not is_known { (down, right) } else { none }
+}
+
+// Takes a hint. Unless it was aimed at a true step, none that was left may have been a better one.
+fn take_best_hint(seat: Seat, work: Work) -> Outcome {
+  tab = seat.tab
   named = tab.texts(css(".hints li strong"))
+  aimed = target(seat, work, named)
   tab.click("Take a hint")
   newest = tab.texts(css(".hints li strong"))[named.size]
+  if aimed is some(step) and stripes(work.emblem).has(step) {
+    expect newest == hint_words(step.0, step.1)
+    return :hint_hit
+  }
+
   ranked = stripes(work.emblem)
     .filter(((down, right)) => not named.has(hint_words(down, right)))
     .map(
@@ -117,6 +148,7 @@ fn take_best_hint(tab: BrowserTab, work: Work) {
       )
     )
   expect ranked.max()?.3 == true
+  if aimed is none { :hint_unaimed } else { :hint_missed }
 }
 
 fn turned(holes: [Spot]) -> List<Spot> { holes.map(((x, y)) => (6 - x, 6 - y)) }
@@ -156,17 +188,17 @@ fn aim(edit seat: Seat, shot: Shot) {
     if line != wide { seat.tab.type("{blade} blade", "{line + 1}") }
   }
 
-  seat.shot = shot
+  seat.set_shot(shot)
 }
 
-type Outcome = opened | misplaced | contradicted | wrong
+type Outcome = opened | misplaced | contradicted | wrong | hint_hit | hint_missed | hint_unaimed
 
 fn try_plate(edit seat: Seat, edit work: Work) -> Outcome {
   seat.tab.click("Try it in the gate")
   if work.shots.find_where(shot => not work.agrees_in(shot)) is some(at) {
     expect seat.tab.has_text(css(".refusal"), "in exposure {at + 1}")
     expect seat.tab.has_text(css(".refusal"), "Right shape!") == work.has_twin()
-    seat.shot = work.shots[at]
+    seat.set_shot(work.shots[at])
     return if work.has_twin() { :misplaced } else { :contradicted }
   }
 
@@ -207,9 +239,11 @@ fn expect_page_to_show(seat: Seat, work: Work) {
   true_hints = stripes(work.emblem).map(((down, right)) => hint_words(down, right))
   expect Set.of(hints).size == work.hints and hints.all(hint => true_hints.has(hint))
   expect chart_of(tab) == work.chart(seat.shot.opening, hints)
+  expect tab.texts(css(".offer b")).first()
+    == target(seat, work, hints).map(((down, right)) => "Aimed at {hint_words(down, right)}.")
 }
 
-// Returns how each try ended.
+// Returns how each try and each hint ended.
 fn play_at_random(seed: u64, steps: Int) -> List<Outcome> {
   var rng = random.new(seed), outcomes = List<Outcome>()
   var works = emblems.map(emblem => Work { emblem })
@@ -225,12 +259,12 @@ fn play_at_random(seed: u64, steps: Int) -> List<Outcome> {
   for step in 0..steps {
     edit seat = seats[rng.below(2)]
 
-    // Using the chart changes nothing that the model knows of.
-    if step % 4 == 0 { seat.tab.click(chart_cell(step % 3 + 1, step % 7 - 3)) }
+    if step % 4 == 0 { seat.choose(step % 7 - 3, step % 3 + 1) }
     if rng.below(if works[seat.gate].is_open { 2 } else { 10 }) == 0 {
       seat.gate = (seat.gate + 1 + rng.below(2)) % works.size
       seat.tab.click(css(".citadel a[href='?gate={first_gate + seat.gate}']"))
       seat.shot = works[seat.gate].shots.last() else Shot { ..seat.shot, opening: :whole }
+      seat.choice = none
     }
 
     edit work = works[seat.gate]
@@ -243,8 +277,11 @@ fn play_at_random(seed: u64, steps: Int) -> List<Outcome> {
           if not work.is_open and not work.shots.has(seat.shot) { work.shots.push(seat.shot) }
         }
       }
-      3 => if not work.is_open and work.hints < Set.of(stripes(work.emblem)).size {
-        take_best_hint(seat.tab, work)
+      3 => if work.has_hint_left() {
+        // A cell that's chosen blindly is seldom one of the emblem's.
+        true_step = stripes(work.emblem).first_where(found => seat.shot.opening.has_room(found))
+        if step % 2 == 1 and true_step is some((down, right)) { seat.choose(down, right) }
+        outcomes.push(take_best_hint(seat, work))
         work.hints += 1
       } else {
         expect seat.tab.is_disabled("Take a hint")
@@ -257,6 +294,7 @@ fn play_at_random(seed: u64, steps: Int) -> List<Outcome> {
       else => {
         seat.tab.reload()
         seat.shot = work.shots.last() else first_shot
+        seat.choice = none
       }
     }
 

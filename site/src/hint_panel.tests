@@ -1,4 +1,5 @@
-import test_tabs { css, open_tab }
+import test_tabs { BrowserTab, css, open_tab }
+import ./player { chart_cell, drag, gate_face, punch, punched }
 
 with test_tabs
 
@@ -40,4 +41,138 @@ test "a hint prefers a spacing that the no-shutter chart hasn't read" {
   } else {
     expect named is "3 right, 2 down" | "2 left, 3 down"
   }
+}
+
+const unaimed =
+  "It names the step from one hidden hole to another, and costs as much as an exposure."
+
+fn aimed_at(spacing: Str) -> Text {
+  "Aimed at {spacing}. If the emblem has no such spacing, it names another."
+    + " Either way it costs as much as an exposure."
+}
+
+fn line(tab: BrowserTab) -> Text { tab.texts(css(".offer p"))[0] }
+
+fn listed(tab: BrowserTab) -> List<Text> { tab.texts(css(".hints li strong")) }
+
+fn cost(tab: BrowserTab) -> Int {
+  tab.texts(css(".brief dd"))[..2].sum(count => count.to_int() else panic("it isn't a count"))
+}
+
+// What a cell of the chart says of the emblem, such as "unread".
+fn reading(tab: BrowserTab, right: Int, down: Int) -> Text {
+  words = tab.texts(css("#spacing_{right}_{down} .sr-only"))[0]
+  (words.cut_text(": ").1 else panic("it has no counts")).cut_text(" in the emblem").0
+}
+
+test "either of a spacing's cells aims the hint, for free, and the hint survives a reload" {
+  tab = open_tab("/?gate=5")
+  expect line(tab) == unaimed
+  tab.click(each(chart_cell(-2, 1), chart_cell(2, -1)))
+  expect line(tab) == aimed_at("2 left, 1 down") and cost(tab) == 0
+  tab.click("Take a hint")
+  expect listed(tab) == ["2 left, 1 down"] and cost(tab) == 1
+  expect tab.attribute(css(".hints li path"), "d") == "M 2 -1 H -2 V 1"
+  expect reading(tab, -2, 1) == "at least 1" and reading(tab, 2, -1) == "at least 1"
+  tab.reload()
+  expect listed(tab) == ["2 left, 1 down"] and cost(tab) == 1
+}
+
+test "a cell stays chosen once it's been named, but aims no more" {
+  tab = open_tab("/?gate=5")
+  for button in [chart_cell(-2, 1), "Take a hint"] { tab.click(button) }
+  expect tab.attribute(chart_cell(-2, 1), "aria-pressed") == "true" and line(tab) == unaimed
+  tab.click("Take a hint")
+  expect listed(tab) == ["2 left, 1 down", "6 right, 1 down"] and cost(tab) == 2
+}
+
+test "a cell above the center aims at its reverse, and a cleared choice aims nothing" {
+  tab = open_tab("/?gate=5")
+  for button in [chart_cell(-1, -2), "Take a hint", chart_cell(3, 1), chart_cell(3, 1)] {
+    tab.click(button)
+  }
+
+  expect line(tab) == unaimed
+  tab.click("Take a hint")
+  expect listed(tab) == ["1 right, 2 down", "6 right, 1 down"]
+}
+
+test "a cell that the no-shutter chart has read doesn't aim the hint, and an unread one does" {
+  tab = open_tab("/?gate=5")
+  for button in ["Ruby", "Expose", chart_cell(4, 4)] { tab.click(button) }
+  expect reading(tab, 4, 4) == "1" and line(tab) == unaimed
+  for button in ["Take a hint", chart_cell(1, 3), "Take a hint"] { tab.click(button) }
+  expect listed(tab)[0] is "3 right, 2 down" | "2 left, 3 down"
+  expect listed(tab)[1..] == ["1 right, 3 down"] and cost(tab) == 3
+}
+
+test "a hint can be aimed at a spacing that the plate has, and leaves the plate alone" {
+  tab = open_tab("/?gate=5")
+  punch(tab, "A1 B3")
+  for button in [chart_cell(1, 2), "Take a hint"] { tab.click(button) }
+  expect tab.texts(css(".hints li div > *")) == ["1 right, 2 down", "on your plate"]
+  expect punched(tab) == ["A1", "B3"]
+}
+
+test "a hint that's aimed from a window is about the whole emblem" {
+  tab = open_tab("/?gate=6")
+  drag(tab, gate_face(), ["A1", "C3"])
+  for button in [chart_cell(0, 2), "Take a hint"] { tab.click(button) }
+  expect listed(tab) == ["2 down"] and reading(tab, 0, 2) == "unread"
+  tab.click("Open the shutter")
+  expect reading(tab, 0, 2) == "at least 1"
+}
+
+test "a crowded exposure reads nothing, so a cell within its reach still aims the hint" {
+  tab = open_tab("/?gate=9")
+  for button in ["Sapphire", "Expose", chart_cell(1, 0), "Take a hint"] { tab.click(button) }
+  expect listed(tab) == ["1 right"] and cost(tab) == 2
+}
+
+test "nothing is aimed at an open gate, which keeps its stars" {
+  tab = open_tab("/")
+  tab.click("Clear the plate")
+  punch(tab, "A1 D1")
+  for button in ["Try it in the gate", "Stay and play with the light", chart_cell(3, 0)] {
+    tab.click(button)
+  }
+
+  expect tab.is_disabled("Take a hint") and line(tab) == unaimed
+  expect tab.is_visible("Gate 1, 3 stars")
+}
+
+test "nothing is aimed once every spacing has been named" {
+  tab = open_tab("/")
+  for button in ["Take a hint", chart_cell(1, 0)] { tab.click(button) }
+  expect tab.is_disabled("Take a hint")
+  expect line(tab) == "Every spacing in the emblem has been named."
+}
+
+test "a choice that the shutter has closed past aims nothing" {
+  tab = open_tab("/?gate=5")
+  tab.click(chart_cell(3, 1))
+  tab.type("Right blade", "3")
+  expect line(tab) == unaimed
+  tab.click("Take a hint")
+  expect listed(tab) == ["6 right, 1 down"]
+}
+
+test "a hint that's aimed at a spacing which the emblem lacks costs one, and names a true one" {
+  tab = open_tab("/?gate=5")
+  tab.click(chart_cell(1, 0))
+  expect line(tab) == aimed_at("1 right") and cost(tab) == 0
+  tab.click("Take a hint")
+  expect listed(tab) == ["6 right, 1 down"] and cost(tab) == 1
+  expect reading(tab, 1, 0) == "unread" and line(tab) == aimed_at("1 right")
+  tab.reload()
+  expect listed(tab) == ["6 right, 1 down"] and cost(tab) == 1
+}
+
+test "a spacing that another tab has named aims nothing here" {
+  (tab, other) = (open_tab("/?gate=5"), open_tab("/?gate=5"))
+  tab.click(chart_cell(-2, 1))
+  for button in [chart_cell(-2, 1), "Take a hint"] { other.click(button) }
+  expect line(tab) == unaimed
+  tab.click("Take a hint")
+  expect listed(other) == ["2 left, 1 down", "6 right, 1 down"]
 }
