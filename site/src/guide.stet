@@ -83,6 +83,9 @@ pub view Guide(on.close) {
         <li>
           "Choose a cell to see its stripes on the walls and its pairs on your plate, for free. The arrow keys move among the cells, and Enter chooses one."
         </li>
+        <li>
+          "To aim a hint, first choose a cell that’s unread and unhinted on the no-shutter chart: the hint names that spacing if the emblem has it, and another if not."
+        </li>
       </ul>
     </section>
     <footer>

@@ -22,6 +22,12 @@ test "the guide gives each color's real reach" {
   }
 }
 
+test "the guide says how to aim a hint" {
+  tab = open_tab("/")
+  tab.click("How to play")
+  expect tab.has_text(css(".chart-guide"), "To aim a hint")
+}
+
 test "starting over asks first, and then forgets everything" {
   tab = open_tab("/")
   for button in ["Expose", "A1", "How to play", "Start over…"] { tab.click(button) }
