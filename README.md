@@ -9,7 +9,7 @@ as you can.
 2. Click your own plate to punch holes, and drag to move them. It gets the same beam and shutter for
    free, and a gauge says how alike the two lights are.
 3. Read the **spacing chart**, which says how many pairs of holes lie how far apart, in the emblem
-   and on your plate.
+   and on your plate. If you're stuck on a cell, choose it and **take a hint**.
 4. When they agree, **try it in the gate**.
 
 There are nine gates, and random wild ones after that. The forge shows any pattern in moonlight, and
@@ -110,6 +110,19 @@ hint at a gate, against that gate's own emblem, whatever has been saved. It's al
 don't run out until every spacing has been named. It's proved that a hint names what the no-shutter
 chart has read only when nothing else is left. The rest of its order, its words and its sketch are
 only tested.
+
+**An aimed hint is true too, and aiming gives nothing away.** These are proved, for every emblem and
+chosen spacing:
+
+- A choice aims the hint, at that very spacing, exactly when the gate is shut, a hint is left, and
+  the spacing has been neither named nor read with no shutter.
+- An aimed hint names that spacing if the emblem has it. If not, or if the choice aims nothing, the
+  hint is the one that no choice would have given.
+- Two shut gates with the same pictures and hints, and each with a hint left, are aimed alike,
+  whatever they hide.
+
+That the button and its line are given the chart's chosen cell, and what the line says, are only
+tested.
 
 **The chart is true, and tells nothing unpaid for.** These are proved of what a cell holds, for
 every emblem, plate, shutter and list of exposures:

@@ -69,6 +69,11 @@ pub proof fn tells_nothing_unpaid(
   claim entry(one, trial, shutter, spacing) == entry(other, trial, shutter, spacing)
   claim one.is_crowded(shutter) == other.is_crowded(shutter)
 
+  // Nor can aiming a hint, so long as both have one left to give.
+  claim if one.has_hint_left() and other.has_hint_left() {
+    one.hint_aim(spacing) == other.hint_aim(spacing)
+  }
+
   if spacing.is_real() and one.exposures.any(exposure => exposure.shutter == shutter) {
     light.no_difference_is_missed(one.hidden_emblem(), other.hidden_emblem(), shutter, spacing)
   }

@@ -161,6 +161,12 @@ pub fn Round.has_hint_left(self) -> Bool {
 // The spacing that choosing this cell of the chart aims a hint at, if any. Choosing is free, so
 // this mustn't ask whether the emblem has that spacing.
 pub fn Round.hint_aim(self, chosen: Spacing?) -> Spacing? {
+  claim result is none or result == chosen
+  claim if chosen is some(cell) {
+    (result is none)
+      == (not @has_hint_left() or @hints.has(cell) or @has_paid_for(Shutter {}, cell))
+  }
+
   spacing = try chosen
   if @hints.has(spacing) or @has_read(Shutter {}, spacing) or not @has_hint_left() { return none }
   spacing
@@ -170,6 +176,7 @@ fn Round.take_hint(edit self, chosen: Spacing? = none) {
   claim identical(self, Round { ..old self, hints: @hints })
   claim @hints.size == old @hints.size + Int(old @has_hint_left())
   claim @cost() == old @cost() + Int(old @has_hint_left())
+  claim @names_any_true_aim(chosen, old self)
 
   // A hint repeats what the no-shutter chart says only once it has nothing else to name.
   claim every named in @hints[old @hints.size..] {
@@ -190,6 +197,27 @@ fn Round.take_hint(edit self, chosen: Spacing? = none) {
   proof spacing.each_is_listed_once()
   prove every other in spacings { charted.has(other) == @has_paid_for(Shutter {}, other) }
   if hint.choose(@emblem, @trial, @hints, charted: charted) is some(named) { @hints.push(named) }
+}
+
+// If the hint was aimed at a spacing of the emblem, that's the one that it named.
+pub spec fn Round.names_any_true_aim(self, chosen: Spacing?, before: Round) -> Bool {
+  if before.hint_aim(chosen) is some(aimed) and hint.occurs(aimed, @emblem) {
+    @hints == before.hints + [aimed]
+  } else {
+    true
+  }
+}
+
+// Otherwise the choice makes no difference, so a miss costs no more and still buys the best hint.
+pub proof fn a_miss_changes_nothing(round: Round, chosen: Spacing) {
+  require round.hint_aim(chosen) is none or not hint.occurs(chosen, round.emblem)
+  claim identical(round.after_hint(chosen), round.after_hint(none))
+}
+
+spec fn Round.after_hint(self, chosen: Spacing?) -> Round {
+  var after = self
+  after.take_hint(chosen: chosen)
+  after
 }
 
 // Whether the trial plate has enough holes and agrees with every picture so far, of which there's
@@ -251,7 +279,8 @@ pub spec fn Round.shows(self, play: Play, before: Round) -> Bool {
     :expose(exposure) => @exposures.has(exposure)
       and @cost() == before.cost() + Int(not before.exposures.has(exposure))
       and identical(self, Round { ..before, exposures: @exposures })
-    :take_hint(_) => @cost() == before.cost() + Int(before.has_hint_left())
+    :take_hint(chosen) => @cost() == before.cost() + Int(before.has_hint_left())
+      and @names_any_true_aim(chosen, before)
       and identical(self, Round { ..before, hints: @hints })
     :set_trial(trial) => identical(self, Round { ..before, trial })
     :try_gate => identical(self, Round { ..before, is_open: @is_open })
