@@ -85,99 +85,98 @@ These must always hold:
 
 ## The rules, and how each is kept
 
+The proofs cover the game's rules, and not the page that shows them. So unless a rule below says
+otherwise, what the page draws and says, and what it does with a click or a key, is only tested.
+
 **Holes occupy whole grid cells.** A hole is a cell of a 7 by 7 grid, and there's no way to write
 one that's anywhere else. It's proved that no cell is punched twice.
 
 **Both plates use the same wave calculation.** There's only one, which takes a plate and a shutter.
 It counts the lit holes and their spacings in whole numbers, so lights are compared exactly. It's
 proved that those counts are right, that no spacing is left out, and that the emblem's light comes
-from them. That the page gives your plate the same beam and shutter is only tested. So is the
-brightness on the wall, against a textbook sum of waves, on generated plates.
+from them. Turning the counts into brightness is only tested, against a textbook sum of waves.
 
 **Shifted or half-turned answers are accepted until a shutter test has told them apart.** These are
 proved, for every emblem, answer and list of exposures:
 
-- An answer is accepted exactly when it's the emblem, shifted, half-turned, both or neither, and it
-  casts the emblem's light in every exposure that used the shutter.
-- An exposure with the shutter open can never tell such an answer from the emblem.
+- An answer is accepted exactly when it has the emblem's shape, which may be shifted or half-turned,
+  and it casts the emblem's light in every exposure that used the shutter.
+- An exposure with the shutter open never rules out a shifted or half-turned answer.
 - The emblem itself is never refused. An answer whose light differs in any exposure always is,
   whatever is played afterward.
-- When a refusal comes with an exposure, the two lights really differ in that one. When it doesn't,
-  they differ in none. It calls the shape right only if it is.
+- If a refusal points to an exposure, the two lights really differ there. If it points to none, they
+  differ in none. A refusal calls the shape right only when it is.
 
-**Hints name only a spacing that really occurs between two hidden holes.** That's proved of every
-hint at a gate, against that gate's own emblem, whatever has been saved. It's also proved that hints
-don't run out until every spacing has been named. It's proved that a hint names what the no-shutter
-chart has read only when nothing else is left. The rest of its order, its words and its sketch are
-only tested.
+**Hints name only a spacing that really occurs between two hidden holes.** These are proved, for
+every emblem and chosen spacing:
 
-**An aimed hint is true too, and aiming gives nothing away.** These are proved, for every emblem and
-chosen spacing:
+- Every hint is true of its own gate's emblem, aimed or not.
+- At a shut gate, hints don't run out until every spacing in the emblem has been named.
+- A hint repeats what the no-shutter chart has read only when nothing else is left to name. The rest
+  of the order of hints is only tested.
+- A chosen cell aims the hint exactly when the gate is shut, a hint is left, and the cell's spacing
+  has been neither named nor read on the no-shutter chart.
+- An aimed hint names the chosen spacing if the emblem has it. In every other case you get the same
+  hint as with no cell chosen.
+- While a hint is left, whether a cell aims it depends only on the pictures and hints that you've
+  paid for. So aiming tells you nothing for free.
 
-- A choice aims the hint, at that very spacing, exactly when the gate is shut, a hint is left, and
-  the spacing has been neither named nor read with no shutter.
-- An aimed hint names that spacing if the emblem has it. If not, or if the choice aims nothing, the
-  hint is the one that no choice would have given.
-- Two shut gates with the same pictures and hints, and each with a hint left, are aimed alike,
-  whatever they hide.
+**The chart is true, and tells nothing unpaid for.** These are proved, for every emblem, plate,
+shutter and list of exposures:
 
-That the button and its line are given the chart's chosen cell, and what the line says, are only
-tested.
-
-**The chart is true, and tells nothing unpaid for.** These are proved of what a cell holds, for
-every emblem, plate, shutter and list of exposures:
-
-- Both counts are those of the holes that the shutter lights, and no lit pair lacks a cell.
-- The emblem's count is given exactly when the gate is open, or when the shutter lights at most six
-  of its holes and has been exposed in a color that reaches the cell. Any other cell holds no count.
+- A cell's two counts are those of the holes that the shutter lights, and every lit pair has a cell.
+- A cell has the emblem's count exactly when the gate is open, or when the shutter lights at most
+  six of the emblem's holes and has been exposed in a color that reaches the cell.
 - "At least 1" is true, and is given exactly for a hinted, unread spacing with no shutter.
 - A window is called crowded exactly when it's been exposed at a shut gate and lights over six holes.
-- Two shut gates with the same pictures and hints have the same chart, whatever they hide.
+- A shut gate's chart depends only on your plate, and the pictures and hints that you've paid for.
 - A cell is missing, stray or matched just as its two counts say, and only if it's read.
-- The pairs that are picked to be joined are just the lit ones with the chosen spacing.
-
-The compiler checks that choosing a cell saves nothing, so it makes no play. That the chart's
-buttons do nothing else is only tested. So is all that the page draws: that it gives the chart the
-present shutter and plate, which cells it leaves out or outlines, the lines and the joins, and when
-a choice is cleared.
+- The pairs to join on your plate are just the lit ones with the chosen spacing.
+- Choosing a cell saves nothing, so it's free.
 
 **What's been paid for stays paid for.** A play is an exposure, a hint, a change to the plate or a
 try. These are proved of every play, at every gate:
 
 - A new exposure or hint costs one, and nothing else costs anything. None is recorded twice.
 - No play takes back an exposure or a hint, swaps the emblem, or touches another gate.
-- A shut gate gives out the emblem's light only for settings that have been exposed. It gives out
-  the emblem itself only once it's open, and after that no play changes it or its stars.
+- A shut gate gives out the emblem's light only for a beam and shutter that have been exposed, and
+  the emblem itself only once it's open. After that no play changes the gate or its stars.
 - An open gate earns three stars at par or better, two at up to two over, and otherwise one. The par
   itself is only tested.
 
-It's also proved that "On to …" chooses the gate that's described below, that a tap changes just
-its own cell, that a dragged hole never lands on another, and that "Start over" runs only after a
-yes. A random wild gate is proved to be shut. Its size, and that the draw ends, are only tested.
+**A few smaller rules** are proved too:
+
+- A gate starts shut and unpaid for, with its own starting plate. That this plate isn't already an
+  answer is only tested.
+- "On to …" leads to the next shut gate, as described under "Where the brief was silent".
+- A tap changes just its own cell, and a dragged hole never lands on another.
+- "Start over" runs only after a yes.
+- A random wild gate is shut. That one is always found, and its number of holes, are only tested.
+- A link's gate hides an emblem that the forge would give that same link. That it's the very emblem
+  that you forged is only tested.
 
 ### Where the proofs stop
 
-They cover the rules and the saved progress, up to progress.stet. The compiler checks that the page
-saves only through `journey.make`, `journey.start_over` and `forge.save`, and that no view can play
-a round in any other way. It's proved that `forge.save` never writes the key that holds the gates'
-progress. Otherwise those three functions are only tested, and so is all that's above them: which
-play a button makes and at which gate, Undo, the gauge, the wording, and all that the page draws and
-does with a pointer. One test plays the page at random in two tabs, beside a plain model of the
-rules and the chart, and another does that with the forge. No test can read a style's color, so the
-chart's colors and marks, and the try button under the pointer, were only looked at.
+**The page.** It's only tested that a button makes the right play at the right gate, and that the
+page hands the rules your present beam, shutter, plate and chosen cell. So are Undo, the gauge, which
+cells of the chart are shown or outlined, and when a choice is cleared. One test plays the page at
+random in two tabs, beside a plain model of the rules and the chart, and another does that with the
+forge. No test can read a style's color, so the chart's colors and marks, and the try button under
+the pointer, were only looked at.
 
-It's proved that a gate starts shut and unpaid for, with its own starting plate, and that a link's
-gate hides an emblem whose seal is that link. That no starting plate is an answer is only tested. So
-is that a link reads back as its emblem, and that links and saves from the first version still work.
+**Keeping the emblem hidden.** The compiler keeps the page's views from decoding a link. But they
+could read the emblem from a gate's saved form, so only tests show that none gives it away.
 
-The compiler keeps views from reading a seal. But a round can be written as JSON, emblem and all, so
-only tests show that no view gives a shut gate's emblem away.
+**Saving.** That your progress comes back after a reload is only tested, and so is that saves and
+links from the first version still work. The compiler checks that only a play, "Start over" and the
+forge save anything, and that no view can make a play without going through the save. It's proved
+that the forge never writes over the gates' progress.
 
-A save is checked at run time, as it's read. A round counts as damaged if it has a hole off the
-grid, a false hint, anything recorded twice, or a gate that stands open for a plate that it refuses.
-That the other rounds are kept is only tested. An edit that keeps to those rules, such as deleting
-an exposure, isn't noticed. Nor does the browser lock the save, so if two tabs play within a few
-milliseconds, one play may be lost. A browser that's killed can lose the last minute's plays.
+A save is checked each time that it's read. A gate's round counts as damaged if it has a hole off
+the grid, a false hint, anything recorded twice, or a gate that stands open for a plate that it
+refuses. That the other rounds are kept is only tested. An edit that keeps to those rules, such as
+deleting an exposure, isn't noticed. A killed browser, or two tabs that play at once, can lose
+plays, as "Decided" says.
 
 ## Where the brief was silent
 
