@@ -23,16 +23,6 @@ It's written in Stet, whose pages are experimental. It has been tried only in Ch
     stet prove
     stet release        # writes the site to site/dist
 
-## Open question
-
-**What should a hint do when it's aimed at a spacing that the emblem doesn't have?** The ticket says
-that it names the chosen spacing, but the brief says that hints name only one that really occurs,
-and the brief wins. Refusing it for free, or leaving "Aimed at" off the line, would tell you about
-the emblem for nothing. So it costs one, and names what an unaimed hint would. The line warns of
-that at every cell alike. The miss isn't recorded, so the cell stays "?" and still aims the next
-hint. Should a miss be kept, and show as 0 on the chart? That would be a new kind of hint, and a
-change to the brief.
-
 ## Decided
 
 The owner has settled these as they're built.
@@ -44,6 +34,13 @@ The owner has settled these as they're built.
   history leads back to one.
 - **Undo lasts as it does.** It's forgotten on a reload, on leaving the gate, and when another tab
   plays at any gate.
+- **A hint that misses still costs one.** If it's aimed at a spacing that the emblem lacks, it names
+  what an unaimed hint would. The miss isn't saved or shown as 0, and the cell still aims the next
+  hint.
+- **The gauge may tell a careful player whether a paid picture has a spacing,** even a crowded
+  picture.
+- **A save that's been edited by hand may start afresh with no notice,** if its rounds can no longer
+  be found under their name.
 
 ## The spacing chart
 
@@ -79,8 +76,8 @@ These must always hold:
   cell looks the same whatever is hidden, and nothing says that a window is crowded before it's
   exposed.
 - Using the chart costs nothing, and never changes your plate or what the gate accepts.
-- A hint costs one and names a spacing that really occurs, aimed or not. Until it's paid for,
-  nothing says whether the emblem has the spacing that it's aimed at.
+- A hint costs one and names a spacing that really occurs, aimed or not. Aiming tells nothing about
+  the emblem, and the gauge uses only paid pictures.
 - With no cell chosen, hints come in the order above.
 
 ## The rules, and how each is kept
@@ -175,8 +172,8 @@ that the forge never writes over the gates' progress.
 A save is checked each time that it's read. A gate's round counts as damaged if it has a hole off
 the grid, a false hint, anything recorded twice, or a gate that stands open for a plate that it
 refuses. That the other rounds are kept is only tested. An edit that keeps to those rules, such as
-deleting an exposure, isn't noticed. A killed browser, or two tabs that play at once, can lose
-plays, as "Decided" says.
+deleting an exposure, isn't noticed, and one that renames the rounds starts every gate afresh with
+no notice. A killed browser, or two tabs that play at once, can lose plays, as "Decided" says.
 
 ## Where the brief was silent
 
