@@ -127,7 +127,12 @@ class Tab:
         return self.each(target, "it.innerText")
 
     def boxes(self, target):
-        return self.each(target, "it.getBoundingClientRect().toJSON()")
+        """Where each match is on the screen, which on a phone may show only part of the window."""
+        return self.each(target, """{
+            const {x, y, width, height} = it.getBoundingClientRect()
+            const {offsetLeft, offsetTop} = visualViewport
+            return new DOMRect(x - offsetLeft, y - offsetTop, width, height).toJSON()
+        }""")
 
     def box(self, target):
         [box] = self.boxes(target)

@@ -1,13 +1,31 @@
 #!/usr/bin/env -S python3 -B
 """Whatever is being pressed stays still, on any screen and at any text size."""
+import random
+
 from chromium import Browser
 
+FULL_GATE = "59f2864680b583eb"  # Its emblem has all 49 holes, so its counts are the longest.
+CELLS = [column + row for row in "1234567" for column in "ABCDEFG"]
 
-def tap_with_a_slip(tab, point):
-    plate = tab.box("#trial")
-    for step in [("touchStart", *point), ("touchMove", point[0] + 1, point[1]), ("touchEnd",)]:
-        tab.touch(*step)
-        assert tab.box("#trial") == plate, f"the plate moved by {tab.box('#trial')['y'] - plate['y']}"
+
+def place_of(tab, target):
+    # Chromium hides some jumps by scrolling, which not every browser does, so that counts too.
+    box = tab.box(target)
+    return box["x"], box["y"], box["width"], tab.run("scrollY")
+
+
+def press(tab, target, *path):
+    """Draws a finger along the path, and checks that the target never moves under it."""
+    before = place_of(tab, target)
+    for i, point in enumerate(path):
+        tab.touch("touchMove" if i else "touchStart", *point)
+        now = place_of(tab, target)
+        assert now == before, f"{target} moved from {before} to {now}"
+    tab.touch("touchEnd")
+
+
+def tap_with_a_slip(tab, point, plate="#trial"):
+    press(tab, plate, point, (point[0] + 1, point[1]))
 
 
 def test_a_tap_that_slips_punches_its_own_cell(browser):
@@ -27,5 +45,63 @@ def test_a_tap_that_slips_punches_its_own_cell(browser):
             assert tab.punched() == ["A1"]
 
 
+def point_in(tab, target, cell):
+    box, (row, column) = tab.box(target), divmod(CELLS.index(cell), 7)
+    return box["x"] + box["width"] * (column + 0.5) / 7, box["y"] + box["height"] * (row + 0.5) / 7
+
+
+def punch_exactly(tab, holes):
+    for cell in set(holes) ^ set(tab.punched()):
+        tab.each(f"#trial-{cell}", "it.click()")
+
+
+def expect_tap_to_change_just(tab, cell, plate):
+    before = set(tab.punched(plate))
+    tap_with_a_slip(tab, point_in(tab, plate, cell), plate)
+    assert set(tab.punched(plate)) == before ^ {cell}, f"a tap on {cell} went astray"
+
+
+def press_everything(tab, draw):
+    tab.click(".expose", ".offer button", "#spacing_1_0")
+
+    # One more hole than each of these changes the gauge's words, or adds a digit to some count.
+    for holes in [0, 1, 4, 9, 14]:
+        punch_exactly(tab, draw.sample(CELLS, holes))
+        cell = draw.choice([cell for cell in CELLS if cell not in tab.punched()])
+        for _ in range(2):
+            tab.scroll_to("#trial", draw.choice(["start", "end"]))
+            expect_tap_to_change_just(tab, cell, "#trial")
+
+    # Closing the shutter puts out the emblem's wall, and opening it lights that again.
+    for edge in ["start", "end"]:
+        tab.scroll_to(".gate-panel .mount", edge)
+        path = [point_in(tab, ".gate-face", cell) for cell in ["A1", draw.choice(CELLS), "G7"]]
+        press(tab, ".gate-face", *path)
+        x, _ = tab.middle(".blade-slider.down")
+        press(tab, ".blade-slider.down", *[(x, y - 8) for _, y in path + path[:1]])
+
+    tab.click(".toolbar button:last-child")
+    tab.scroll_to("#forged")
+    expect_tap_to_change_just(tab, draw.choice(CELLS), "#forged")
+
+
+def test_nothing_moves_while_it_is_pressed(browser):
+    draw, failures = random.Random(1), []
+
+    # Each of the bench's four layouts. In a tall window, a plate shows from the foot of the page.
+    for width, height, font_size in [
+        (320, 640, 16), (320, 1800, 32), (390, 844, 24), (390, 844, 72), (600, 900, 24),
+        (768, 1024, 16), (768, 1400, 32), (1024, 768, 24), (1366, 768, 16), (1366, 1100, 32),
+    ]:
+        gate = draw.choice([5, 9, FULL_GATE])
+        with browser.tab(gate, width, height, font_size, has_touch=True) as tab:
+            try:
+                press_everything(tab, draw)
+            except AssertionError as error:
+                failures.append(f"{width} by {height}, font {font_size}, gate {gate}: {error}")
+    assert not failures, "\n".join(["", *failures])
+
+
 with Browser() as browser:
+    test_nothing_moves_while_it_is_pressed(browser)
     test_a_tap_that_slips_punches_its_own_cell(browser)
