@@ -61,7 +61,14 @@ def expect_tap_to_change_just(tab, cell, plate):
     assert set(tab.punched(plate)) == before ^ {cell}, f"a tap on {cell} went astray"
 
 
+def expect_text_to_fit(tab):
+    for holder, text in [(".screen:has(.unlit)", ".unlit small"), (".comparison", ".comparison p")]:
+        for outer, inner in zip(tab.boxes(holder), tab.boxes(text), strict=True):
+            assert inner["bottom"] <= outer["bottom"], f"{text} spills"
+
+
 def press_everything(tab, draw):
+    expect_text_to_fit(tab)
     tab.click(".expose", ".offer button", "#spacing_1_0")
 
     # One more hole than each of these changes the gauge's words, or adds a digit to some count.
@@ -71,6 +78,7 @@ def press_everything(tab, draw):
         for _ in range(2):
             tab.scroll_to("#trial", draw.choice(["start", "end"]))
             expect_tap_to_change_just(tab, cell, "#trial")
+            expect_text_to_fit(tab)
 
     # Closing the shutter puts out the emblem's wall, and opening it lights that again.
     for edge in ["start", "end"]:

@@ -1,4 +1,4 @@
-.tools { display: grid; grid-template-columns: repeat(7, 1fr); align-items: center; height: 46px; }
+.tools { display: grid; grid-template-columns: repeat(7, 1fr); align-items: center; min-height: 46px; }
 .tools button { width: 100%; min-width: 0; color: var(--ice); }
 .tools button:disabled { opacity: 0.3; }
 

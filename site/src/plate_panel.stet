@@ -16,7 +16,13 @@ pub view PlatePanel() {
     game.current.looks_right() and not game.current.is_open and game.last_verdict is none
 
   <section class="panel plate-panel" aria-label="Your plate">
-    <h3>"Your plate" <small>"{@punched} of {game.current.hole_count()} holes"</small></h3>
+    <h3>
+      "Your plate"
+      <small class="steady">
+        <span data-room="88 of {game.current.hole_count()} holes"></span>
+        <span>"{@punched} of {game.current.hole_count()} holes"</span>
+      </small>
+    </h3>
     <Tools/>
     <div class="mount">
       <PlateEditor

@@ -1,4 +1,4 @@
-.screen { position: relative; aspect-ratio: 1; border-radius: 6px; background: #000; box-shadow: 0 0 0 1px #2a3b5e; }
+.screen { position: relative; aspect-ratio: 1; border-radius: 6px; background: #000; box-shadow: 0 0 0 1px #2a3b5e; container-type: inline-size; }
 .screen :global(.picture) { position: relative; border-radius: 6px; }
 .emblem-wall :global(.picture) { animation: develop 600ms ease-out; }
 
@@ -7,6 +7,7 @@
   35% { opacity: 1; }
 }
 
+/* These words grow with the text size only as far as the wall has room for them. */
 .unlit {
   position: absolute;
   inset: 0;
@@ -15,15 +16,15 @@
   gap: 0.4rem;
   padding: 12%;
   color: var(--ice);
-  font: italic 1.2rem var(--font-heading);
+  font: italic min(1.2rem, 12cqw) var(--font-heading);
   text-align: center;
 }
 
-.unlit small { color: var(--frost); font: 0.82rem/1.4 var(--font-sans); }
+.unlit small { color: var(--frost); font: min(0.82rem, 9cqw)/1.4 var(--font-sans); }
 
 .comparison { display: grid; grid-template-columns: 1fr auto; align-content: start; align-items: start; gap: 8px 16px; font-size: 0.86rem; }
-/* The sentence may take two lines, and the plate mustn't jump under a finger when it does. */
-.comparison p { min-height: 2lh; color: var(--frost); }
+.comparison p { color: var(--frost); }
+.comparison [data-room] { font-weight: bold; }
 .comparison strong { color: #fff; }
 .comparison label { font-size: inherit; }
 .gauge { grid-column: 1 / -1; height: 6px; border-radius: 3px; background: #16223d; }
@@ -57,7 +58,7 @@
 }
 
 @media (width <= 560px) {
-  .unlit { padding: 8%; font-size: 1rem; }
-  .unlit small { font-size: 0.74rem; }
-  .comparison p { font-size: 0.8rem; }
+  .unlit { padding: 8%; font-size: min(1rem, 12cqw); }
+  .unlit small { font-size: min(0.74rem, 9cqw); }
+  .comparison .steady { font-size: 0.8rem; }
 }

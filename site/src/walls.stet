@@ -2,20 +2,19 @@
 import ./game
 import ./lantern
 import ./light { Light }
-import ./likeness { Likeness }
+import ./likeness { Likeness, wordiest }
 import ./marks { StripeLines }
 import ./picture { Picture }
 import ./ruler { Ruler }
 
 const picture_size = 420
+const unexposed_advice = "Your own light is free to look at. The emblem’s costs one exposure."
 
 var shows_ruler = true
 
 pub view EmblemWall() {
   <section class="panel wall emblem-wall" aria-label="The emblem's wall">
-    <h3>
-      "The emblem’s light" if game.emblem_light is some(light) { <LightMeter light={light}/> }
-    </h3>
+    <h3>"The emblem’s light" <LightMeter light={game.emblem_light}/></h3>
     <div class="screen" class.lit={game.emblem_light is not none}>
       if game.emblem_light is some(light) {
         <Picture
@@ -67,18 +66,29 @@ pub view Comparison() {
 
   <div class="comparison" class.exact={@likeness?.is_exact else false}>
     <div class="gauge"><div style.width="{@likeness?.percent() else 0}%"></div></div>
-    <p role="status">
-      if @likeness is some(likeness) {
-        <strong>"{likeness.percent()}% alike."</strong> " {likeness.describe()}"
-      } else {
-        "Your own light is free to look at. The emblem’s costs one exposure."
+    <div class="steady">
+      <span data-room={unexposed_advice}></span>
+      for wordy in wordiest key wordy {
+        <span data-room="{wordy.score()} {wordy.describe()}"></span>
       }
-    </p>
+      <p role="status">
+        if @likeness is some(likeness) {
+          <strong>{likeness.score()}</strong> " {likeness.describe()}"
+        } else {
+          {unexposed_advice}
+        }
+      </p>
+    </div>
     <label><input type="checkbox" role="switch" checked={edit @shows_ruler}/>"Ruler"</label>
   </div>
 }
 
 // Each hole lets the same amount of light through, so the total gives their number.
-view LightMeter(light: Light) {
-  <small class="light-meter">"{light.holes.with_noun("hole", "holes")} lit"</small>
+view LightMeter(light: Light?) {
+  <small class="steady">
+    <span data-room="88 holes lit"></span>
+    if light is some(seen) {
+      <span class="light-meter">"{seen.holes.with_noun("hole", "holes")} lit"</span>
+    }
+  </small>
 }
