@@ -12,6 +12,9 @@ import tempfile
 import threading
 import time
 
+CELLS = [column + row for row in "1234567" for column in "ABCDEFG"]
+LINEAR = [(level / 255) ** 2.2 for level in range(256)]
+
 
 class Files(http.server.SimpleHTTPRequestHandler):
     def log_message(self, *_):
@@ -161,6 +164,38 @@ class Tab:
             point = self.middle(target)
             self.mouse("mousePressed", *point)
             self.mouse("mouseReleased", *point)
+
+    def drag(self, start, end):
+        self.mouse("mousePressed", *start)
+        self.mouse("mouseMoved", *end)
+        self.mouse("mouseReleased", *end)
+
+    def cell_box(self, target, cell):
+        """Where a cell, such as "B3", is on a plate."""
+        box, (row, column) = self.box(target), divmod(CELLS.index(cell), 7)
+        side = box["width"] / 7
+        x, y = box["x"] + side * column, box["y"] + side * row
+        return {"x": x, "y": y, "width": side, "height": side}
+
+    def point_in(self, target, cell):
+        box = self.cell_box(target, cell)
+        return box["x"] + box["width"] / 2, box["y"] + box["height"] / 2
+
+    def brightness(self, box):
+        """How bright each pixel in that part of the screen is, from 0 to 1 as WCAG measures it."""
+        x, y = self.run("[scrollX, scrollY]")
+        clip = {**box, "x": box["x"] + x, "y": box["y"] + y, "scale": 1}
+        png = self.call("Page.captureScreenshot", clip=clip)["data"]
+        channels = self.run(f"""createImageBitmap(new Blob([Uint8Array.fromBase64("{png}")]))
+            .then(image => {{
+                const pen = new OffscreenCanvas(image.width, image.height).getContext("2d")
+                pen.drawImage(image, 0, 0)
+                return [...pen.getImageData(0, 0, image.width, image.height).data]
+            }})""")
+        return [
+            0.2126 * LINEAR[red] + 0.7152 * LINEAR[green] + 0.0722 * LINEAR[blue]
+            for red, green, blue in zip(channels[0::4], channels[1::4], channels[2::4])
+        ]
 
     def punched(self, plate="#trial"):
         return self.each(f"{plate} [aria-pressed=true]", "it.ariaLabel")

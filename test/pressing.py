@@ -2,10 +2,9 @@
 """Whatever is being pressed stays still, on any screen and at any text size."""
 import random
 
-from chromium import Browser
+from chromium import CELLS, Browser
 
 FULL_GATE = "59f2864680b583eb"  # Its emblem has all 49 holes, so its counts are the longest.
-CELLS = [column + row for row in "1234567" for column in "ABCDEFG"]
 
 
 def place_of(tab, target):
@@ -45,11 +44,6 @@ def test_a_tap_that_slips_punches_its_own_cell(browser):
             assert tab.punched() == ["A1"]
 
 
-def point_in(tab, target, cell):
-    box, (row, column) = tab.box(target), divmod(CELLS.index(cell), 7)
-    return box["x"] + box["width"] * (column + 0.5) / 7, box["y"] + box["height"] * (row + 0.5) / 7
-
-
 def punch_exactly(tab, holes):
     for cell in set(holes) ^ set(tab.punched()):
         tab.each(f"#trial-{cell}", "it.click()")
@@ -57,7 +51,7 @@ def punch_exactly(tab, holes):
 
 def expect_tap_to_change_just(tab, cell, plate):
     before = set(tab.punched(plate))
-    tap_with_a_slip(tab, point_in(tab, plate, cell), plate)
+    tap_with_a_slip(tab, tab.point_in(plate, cell), plate)
     assert set(tab.punched(plate)) == before ^ {cell}, f"a tap on {cell} went astray"
 
 
@@ -83,7 +77,7 @@ def press_everything(tab, draw):
     # Closing the shutter puts out the emblem's wall, and opening it lights that again.
     for edge in ["start", "end"]:
         tab.scroll_to(".gate-panel .mount", edge)
-        path = [point_in(tab, ".gate-face", cell) for cell in ["A1", draw.choice(CELLS), "G7"]]
+        path = [tab.point_in(".gate-face", cell) for cell in ["A1", draw.choice(CELLS), "G7"]]
         press(tab, ".gate-face", *path)
         x, _ = tab.middle(".blade-slider.down")
         press(tab, ".blade-slider.down", *[(x, y - 8) for _, y in path + path[:1]])
