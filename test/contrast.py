@@ -1,14 +1,18 @@
 #!/usr/bin/env -S python3 -B
 """High contrast (forced colors) hides nothing, in a dark or a light theme."""
+import json
+
 from chromium import CELLS, Browser
+
+THEMES = ["dark", "light"]
 
 
 def contrast(one, other):
     return (max(one, other) + 0.05) / (min(one, other) + 0.05)
 
 
-def changed_pixels(before, after, least_contrast=3):
-    return sum(contrast(*pair) >= least_contrast for pair in zip(before, after, strict=True))
+def changed_pixels(before, after):
+    return sum(contrast(*pair) >= 3 for pair in zip(before, after, strict=True))
 
 
 def solid_stars(tab, score):
@@ -66,7 +70,61 @@ def test_the_shutter_can_be_seen(browser, theme):
                 assert least <= thickness <= most, f"{slider} is {thickness} thick at {cells}"
 
 
+# Finds one innermost element of each kind, and one with each class that shows a state by its look
+# alone. Each comes with a way to take that off the screen, and to put it back.
+FIND_MARKS = """{
+    window.marks = {}
+    const top = document.querySelector("dialog") ?? document.body
+    for (const it of top.querySelectorAll("*")) {
+        if (!it.checkVisibility() || it.closest("[disabled], .sr-only, button svg")) continue
+        const kind = [it.parentElement, it].map(one => [one.localName, ...one.classList].join("."))
+        const name = kind.join(" > ") + (it.closest("[aria-pressed=true]") ? ", pressed" : "")
+        const hide = () => it.style.visibility = it.style.visibility ? "" : "hidden"
+        if (!it.childElementCount && it.localName != "canvas") marks[name] ??= {it, flip: hide}
+        for (const state of ["earned", "in-reach", "ready"]) {
+            const flip = () => it.classList.toggle(state)
+            if (it.classList.contains(state)) marks[`.${state}`] ??= {it, flip}
+        }
+    }
+    Object.keys(marks)
+}"""
+
+
+def stands_out(tab, name):
+    """Whether the screen looks plainly different without that mark."""
+    mark = f"marks[{json.dumps(name)}]"
+    box = tab.run(f"{mark}.it.getBoundingClientRect().toJSON()")
+    area = {"x": box["x"] - 2, "y": box["y"] - 2}
+    area |= {side: min(box[side] + 4, 100) for side in ["width", "height"]}
+    before = tab.brightness(area)
+    tab.run(f"{mark}.flip()")
+    after = tab.brightness(area)
+    tab.run(f"{mark}.flip()")
+    return changed_pixels(before, after) >= 4
+
+
+def marks_that_stand_out(browser, theme):
+    found = {}
+    with browser.tab(gate=1, height=1000, contrast=theme) as tab:
+        tab.click(".offer button", "#trial-F4", "#trial-C4", "#trial-C3", "#trial-D5")
+        tab.drag(tab.point_in(".gate-face", "B2"), tab.point_in(".gate-face", "F6"))
+        for clicks in [[".expose", "#spacing_3_0"], [".beams button:nth-child(2)"], [".try"]]:
+            tab.click(*clicks)
+            for name in tab.run(FIND_MARKS):
+                if name not in found:
+                    found[name] = stands_out(tab, name)
+    return {name for name in found if found[name]}
+
+
+def test_whatever_stands_out_still_does(browser):
+    usual = marks_that_stand_out(browser, None)
+    assert {".earned", ".in-reach", ".ready", "div.gauge > div"} <= usual and len(usual) > 50
+    lost = {theme: sorted(usual - marks_that_stand_out(browser, theme)) for theme in THEMES}
+    assert not any(lost.values()), json.dumps(lost, indent=2)
+
+
 with Browser() as browser:
-    for theme in ["dark", "light"]:
+    test_whatever_stands_out_still_does(browser)
+    for theme in THEMES:
         test_earned_stars_can_be_counted(browser, theme)
         test_the_shutter_can_be_seen(browser, theme)
