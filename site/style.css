@@ -117,3 +117,10 @@ dialog::backdrop { background: #02040bcc; backdrop-filter: blur(3px); }
 @media (prefers-reduced-motion: reduce) {
   *, ::before, ::after { animation-duration: 0s !important; animation-delay: 0s !important; transition: none !important; }
 }
+
+/* High contrast takes away backgrounds and shadows, and gives all text one color. So a mark that's
+   made of those is redrawn in the theme's colors, here and at the end of its own sheet. */
+@media (forced-colors: active) {
+  .page button[aria-pressed="true"] { forced-color-adjust: auto; border: 3px solid Highlight; }
+  .plate-panel { --blade-opacity: 0.5; }
+}

@@ -42,7 +42,7 @@ class Browser:
 
         self.process = subprocess.Popen(
             [program, "--headless", "--remote-debugging-pipe", f"--user-data-dir={self.profile}"]
-            + sandbox,
+            + ["--disable-frame-rate-limit"] + sandbox,
             preexec_fn=connect, close_fds=False,
             stdout=subprocess.DEVNULL, stderr=subprocess.DEVNULL,
         )
@@ -185,7 +185,7 @@ class Tab:
         """How bright each pixel in that part of the screen is, from 0 to 1 as WCAG measures it."""
         x, y = self.run("[scrollX, scrollY]")
         clip = {**box, "x": box["x"] + x, "y": box["y"] + y, "scale": 1}
-        png = self.call("Page.captureScreenshot", clip=clip)["data"]
+        png = self.call("Page.captureScreenshot", clip=clip, optimizeForSpeed=True)["data"]
         channels = self.run(f"""createImageBitmap(new Blob([Uint8Array.fromBase64("{png}")]))
             .then(image => {{
                 const pen = new OffscreenCanvas(image.width, image.height).getContext("2d")

@@ -21,3 +21,9 @@ dd { margin: 0; color: #fff; font-size: 1.4rem; font-variant-numeric: tabular-nu
   .brief { display: grid; justify-content: stretch; gap: 8px; text-align: center; }
   dl { justify-content: center; }
 }
+
+/* An earned star is solid, and the others are hollow. */
+@media (forced-colors: active) {
+  .stars { forced-color-adjust: none; background: Canvas; color: Canvas; -webkit-text-stroke: 0.06em CanvasText; }
+  .earned { color: CanvasText; }
+}

@@ -62,3 +62,12 @@
 .legend { display: flex; flex-wrap: wrap; justify-content: space-between; gap: 2px 8px; margin: 0; padding: 0; color: var(--frost); font-size: 0.72rem; list-style: none; }
 .legend li { display: flex; align-items: center; gap: 3px; margin: 0; }
 .legend i { min-width: 15px; border-radius: 3px; font-size: 0.6rem; font-style: normal; line-height: 15px; text-align: center; }
+
+@media (forced-colors: active) {
+  .center { background: CanvasText; }
+
+  /* A thicker border would crowd the counts. */
+  .cells .spacing[aria-pressed="true"] { border-width: 1px; }
+  .in-reach:not(:focus-visible) { outline: 2px solid CanvasText; outline-offset: -2px; }
+  .spacing[aria-pressed="true"]:not(:focus-visible) { outline: 4px solid Highlight; outline-offset: -2px; }
+}

@@ -22,3 +22,8 @@ circle { fill: var(--beam); }
 .offer { display: flex; align-items: center; gap: 12px; }
 .offer button { flex: none; border-color: var(--border); background: #0c1528; }
 .offer b { color: var(--ice); }
+
+@media (forced-colors: active) {
+  path { stroke: CanvasText; }
+  circle { fill: CanvasText; }
+}

@@ -27,6 +27,8 @@
 /* A thumb is half a cell wide, which lines its outer side up with the edge of its blade. */
 .blade-slider {
   --thumb-width: calc(100cqw / 14);
+  --thumb-color: var(--brass);
+  --track-color: #2b3a56;
   position: absolute;
   inline-size: 100cqw;
   block-size: 22px;
@@ -41,8 +43,8 @@
 .blade-slider.down :global(input) { width: 24px !important; height: 0; min-height: 0; writing-mode: inherit; }
 
 .blade-slider :global(input) { appearance: none; block-size: 22px; background: none; cursor: grab; }
-.blade-slider :global(input)::-webkit-slider-runnable-track { block-size: 4px; border-radius: 0; background: #2b3a56; }
-.blade-slider :global(input)::-moz-range-track { block-size: 4px; border-radius: 0; background: #2b3a56; }
+.blade-slider :global(input)::-webkit-slider-runnable-track { block-size: 4px; border-radius: 0; background: var(--track-color); }
+.blade-slider :global(input)::-moz-range-track { block-size: 4px; border-radius: 0; background: var(--track-color); }
 
 .blade-slider :global(input)::-webkit-slider-thumb {
   appearance: none;
@@ -52,7 +54,7 @@
   border: 0;
   border-radius: 3px;
   box-shadow: none;
-  background: var(--brass);
+  background: var(--thumb-color);
 }
 
 .blade-slider :global(input)::-moz-range-thumb {
@@ -61,7 +63,7 @@
   border: 0;
   border-radius: 3px;
   box-shadow: none;
-  background: var(--brass);
+  background: var(--thumb-color);
 }
 
 .blades { position: absolute; inset: 0; overflow: hidden; border-radius: 4px; pointer-events: none; opacity: var(--blade-opacity, 1); }
@@ -79,3 +81,9 @@
 .blade.right { right: -2px; }
 .blade.top { top: -2px; }
 .blade.bottom { bottom: -2px; }
+
+@media (forced-colors: active) {
+  .beams button::before, .blade-slider, .blades { forced-color-adjust: none; }
+  .blade-slider { --thumb-color: CanvasText; --track-color: CanvasText; }
+  .blade { background: repeating-linear-gradient(45deg, CanvasText 0 2px, Canvas 2px 8px); box-shadow: 0 0 0 2px CanvasText; }
+}

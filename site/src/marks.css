@@ -12,3 +12,7 @@
 line, path { vector-effect: non-scaling-stroke; }
 .stripes { stroke-width: 1; stroke-opacity: 0.7; }
 .joins { overflow: visible; stroke-width: 2.5; stroke-linecap: round; }
+
+@media (forced-colors: active) {
+  .joins { stroke: CanvasText; }
+}

@@ -46,3 +46,8 @@
 .cell:disabled { opacity: 1; cursor: default; }
 .cell.held::after { scale: 1.25; }
 .cell:focus-visible { z-index: 1; outline: 2px solid var(--ice); outline-offset: -1px; }
+
+@media (forced-colors: active) {
+  .plate .cell[aria-pressed] { border: 1px solid CanvasText; }
+  .cell[aria-pressed="true"]::after { background: CanvasText; }
+}

@@ -9,3 +9,7 @@
 .try.ready, .try.ready:hover:enabled { background: var(--brass); color: #1a1204; box-shadow: 0 0 24px -2px var(--brass); }
 
 .refusal { color: #ffb9a8; font-size: 0.82rem; line-height: 1.35; }
+
+@media (forced-colors: active) {
+  .try.ready { border: 3px solid Highlight; }
+}

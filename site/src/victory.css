@@ -46,3 +46,7 @@
   .story { padding-top: 8px; }
   .story :global(.figure) { width: 96px; height: 96px; }
 }
+
+@media (forced-colors: active) {
+  .story :global(.figure) { background: #000; }
+}

@@ -62,3 +62,8 @@
   .unlit small { font-size: min(0.74rem, 9cqw); }
   .comparison .steady { font-size: 0.8rem; }
 }
+
+@media (forced-colors: active) {
+  .gauge { outline: 1px solid; }
+  .gauge div { background: CanvasText; }
+}
