@@ -124,3 +124,48 @@ test "the gate's rows and columns are named, each beside its own cells and clear
     expect not name.overlaps(face) and not sliders.any(slider => name.overlaps(slider))
   }
 }
+
+fn open_with_touch(width: Int) -> BrowserTab {
+  tab = open_blank_tab()
+  tab.add_touch_screen()
+  tab.resize(width, 800)
+  tab.visit("/?gate=5")
+  tab
+}
+
+// Slides a blade by its thumb, with a finger, to a line that's counted from 1.
+fn slide(tab: BrowserTab, blade: Str, to: Int) {
+  from = tab.value("{blade} blade").to_int() else panic("a slider has a number")
+  cell = tab.bounding_box(gate_face()).width / 7.0
+  is_level = blade is "Left" | "Right"
+  slider = css(if is_level { ".blade-slider.across" } else { ".blade-slider.down" })
+  for i, line in [from, to] {
+    along = (F64(line) - if blade is "Left" | "Top" { 0.75 } else { 0.25 }) * cell
+    (x, y) = if is_level { (along, 11.0) } else { (11.0, along) }
+    if i == 0 { tab.finger_down(slider, x, y) } else { tab.finger_move(slider, x, y) }
+  }
+
+  tab.finger_up()
+}
+
+test "a finger slides each blade to the far end, and opens it again" {
+  set_time_limit(2m)
+  tab = open_with_touch(each(390, 1024))
+  for (blade, home, window) in [
+    ("Left", 1, "G1–G7"), ("Top", 1, "A7–G7"), ("Right", 7, "A1–A7"), ("Bottom", 7, "A1–G1"),
+  ] {
+    slide(tab, blade, 8 - home)
+    expect tab.is_visible("Uncovered: {window}")
+    slide(tab, blade, home)
+    expect tab.is_visible("Drag over the ice to close the shutter.")
+  }
+}
+
+test "a finger closes the left or top blade of a window that's two lines wide" {
+  tab = open_with_touch(each(390, 1024))
+  for (blade, window) in [("Left", "D3–D4"), ("Top", "C4–D4")] {
+    drag(tab, gate_face(), ["C3", "D4"])
+    slide(tab, blade, 7)
+    expect tab.is_visible("Uncovered: {window}")
+  }
+}
