@@ -1,3 +1,4 @@
+import random
 import test_tabs { BrowserTab, css, open_blank_tab, open_tab, wait }
 import ./player { drag, emblem_wall, gate_face, middle_of }
 
@@ -167,5 +168,24 @@ test "a finger closes the left or top blade of a window that's two lines wide" {
     drag(tab, gate_face(), ["C3", "D4"])
     slide(tab, blade, 7)
     expect tab.is_visible("Uncovered: {window}")
+  }
+}
+
+test "a blade follows a finger to any line, short of the opposite blade, whatever has the focus" {
+  set_time_limit(3m)
+  tab = open_with_touch(390)
+  blades = ["Left", "Right", "Top", "Bottom"]
+  var rng = random.new(1), lines = [1, 7, 1, 7]
+  for _ in 0..40 {
+    if rng.below(3) == 0 { tab.focus("{blades[rng.below(4)]} blade") }
+    (blade, to) = (rng.below(4), rng.below(7) + 1)
+    slide(tab, blades[blade], to)
+    lines[blade] = if blade % 2 == 0 {
+      min(to, lines[blade + 1])
+    } else {
+      max(to, lines[blade - 1])
+    }
+
+    expect blades.map(name => tab.value("{name} blade")) == lines.map(line => "{line}")
   }
 }
