@@ -1,4 +1,5 @@
 // The beam's color and the shutter's blades. Both plates are always lit with these same settings.
+import browser
 import widgets/range_slider { Range, Slider }
 import ./beam { Beam }
 import ./grid { side }
@@ -61,6 +62,7 @@ pub view BladeSliders() {
     min={1}
     max={side}
     value={edit @columns}
+    on.pointerdown={focus_touched(event)}
   />
   <Slider
     class="blade-slider down"
@@ -70,7 +72,15 @@ pub view BladeSliders() {
     min={1}
     max={side}
     value={edit @rows}
+    on.pointerdown={focus_touched(event)}
   />
+}
+
+// Only the thumb that has the focus can go all the way to the other one. A mouse gives it that,
+// but a finger or a pen doesn't.
+fn focus_touched(event: PointerEvent) {
+  thumb = browser.event_of(event.handle)?.target?.as<HTMLInputElement>() else return
+  thumb.focus(focus_visible: false, prevent_scroll: true)
 }
 
 // Lies over a plate, and covers what the shutter does.
