@@ -47,6 +47,23 @@ def test_the_bench_and_the_scenery_come_back(browser):
         assert tab.count(".emblem-wall canvas") == 0
 
 
-# Chromium gives up on its graphics after a few crashes, so each test has its own.
+def test_every_canvas_comes_back(browser, clicks, canvases):
+    with browser.tab(gate=1) as tab:
+        tab.click(*clicks)
+        assert tab.count("canvas") == canvases
+        expect_all_to_come_back(browser, tab)
+
+
+# Chromium gives up on its graphics after a few crashes, so each test has its own. Each picture
+# that can change has done so since it first appeared.
+for clicks, canvases in [
+    ([".expose", "#trial-D5", "#trial-F3", ".try"], 7),
+    ([".toolbar button:nth-child(1)"], 8),
+    ([".toolbar button:nth-child(3)", "#forged-A1"], 5),
+    ([".expose", ".beams :first-child", ".expose", "#trial-A1", ".print[aria-pressed=false]"], 7),
+]:
+    with Browser() as browser:
+        test_every_canvas_comes_back(browser, clicks, canvases)
+
 with Browser() as browser:
     test_the_bench_and_the_scenery_come_back(browser)
