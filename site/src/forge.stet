@@ -6,6 +6,7 @@ import storage
 import extra/undo { History }
 import widgets/dialog
 import widgets/toasts
+import ./easel { keep_painted }
 import ./film
 import ./journey
 import ./light { Light }
@@ -73,7 +74,10 @@ pub view Forge(on.close) {
   task paint {
     restart on @canvas, @light
 
-    picture.show(@canvas else return, film.develop_moonlight(@light, picture_size))
+    await keep_painted(
+      @canvas else return,
+      pen => picture.show(pen, film.develop_moonlight(@light, picture_size)),
+    )
   }
 
   <dialog.Dialog class="forge" aria-label="Forge an emblem" on.close={on.close()}>

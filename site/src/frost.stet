@@ -4,9 +4,8 @@ import math { tau }
 import random { Rng }
 import ./grid { side }
 
-pub fn paint(canvas: HTMLCanvasElement) {
-  pen = canvas.get_context("2d") else return
-  size = F64(canvas.width)
+pub fn paint(pen: CanvasRenderingContext2D) {
+  size = F64(pen.canvas.width)
   ice = pen.create_linear_gradient(0, 0, size, size)
   ice.add_color_stop(0, "#6ea6d4")
   ice.add_color_stop(0.5, "#2b5a8f")

@@ -2,6 +2,7 @@
 import browser
 import icons { Icon }
 import ./coordinates { Coordinates }
+import ./easel { keep_painted }
 import ./figure { Figure }
 import ./frost
 import ./game
@@ -71,7 +72,7 @@ view GateFace() {
     height="560"
     role="img"
     aria-label="The ice that hides the emblem"
-    on.mount={frost.paint(element)}
+    on.mount={await keep_painted(element, frost.paint)}
     on.pointerdown={begin(event)}
     on.pointermove={follow(event)}
     on.pointerup={end(event, false)}

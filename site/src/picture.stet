@@ -1,6 +1,7 @@
 // A canvas that shows a light on the wall.
 import browser
 import ./beam { Beam }
+import ./easel { keep_painted }
 import ./film
 import ./light { Light }
 
@@ -11,7 +12,7 @@ pub view Picture(light: Light, beam: Beam, size: Size, label: Str) {
   task paint {
     restart on @canvas, light, beam
 
-    show(@canvas else return, film.develop(light, beam, size))
+    await keep_painted(@canvas else return, pen => show(pen, film.develop(light, beam, size)))
   }
 
   <canvas
@@ -25,7 +26,6 @@ pub view Picture(light: Light, beam: Beam, size: Size, label: Str) {
 }
 
 // Fills the canvas with these pixels.
-pub fn show(canvas: HTMLCanvasElement, pixels: [u8]) {
-  pen = canvas.get_context("2d") else return
-  pen.put_image_data(ImageData(Uint8ClampedArray(pixels), canvas.width, canvas.height), 0, 0)
+pub fn show(pen: CanvasRenderingContext2D, pixels: [u8]) {
+  pen.put_image_data(ImageData(Uint8ClampedArray(pixels), pen.canvas.width), 0, 0)
 }

@@ -6,9 +6,8 @@ import random { Rng }
 pub const width = 1920.0
 pub const height = 200.0
 
-pub fn paint(canvas: HTMLCanvasElement) {
-  pen = canvas.get_context("2d") else return
-  pen.scale(F64(canvas.width) / width, F64(canvas.height) / height)
+pub fn paint(pen: CanvasRenderingContext2D) {
+  pen.scale(F64(pen.canvas.width) / width, F64(pen.canvas.height) / height)
   pen.fill_style = fade(pen, 0.0, height, "#040817", "#12315a")
   pen.fill_rect(0, 0, width, height)
 

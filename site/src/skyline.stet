@@ -1,6 +1,7 @@
 // The top of the page: the title, and the citadel, whose towers lead to their gates.
 import browser
 import ./brief { Stars }
+import ./easel { keep_painted }
 import ./gate { citadel }
 import ./journey
 import ./sky
@@ -14,7 +15,7 @@ pub view Skyline() {
       width="3840"
       height="400"
       aria-hidden="true"
-      on.mount={sky.paint(element)}
+      on.mount={await keep_painted(element, sky.paint)}
     ></canvas>
     <div class="foreground">
       <div class="title">
@@ -34,7 +35,10 @@ view Citadel() {
   task paint {
     restart on @canvas, @stars
 
-    towers.paint(@canvas else return, @stars.map(count => count > 0))
+    await keep_painted(
+      @canvas else return,
+      pen => towers.paint(pen, @stars.map(count => count > 0)),
+    )
   }
 
   <nav class="citadel" aria-label="Gates">

@@ -7,10 +7,8 @@ pub const height = 180.0
 
 const ground = 162.0
 
-pub fn paint(canvas: HTMLCanvasElement, are_open: [Bool]) {
-  pen = canvas.get_context("2d") else return
-  pen.reset()
-  pen.scale(F64(canvas.width) / width, F64(canvas.height) / height)
+pub fn paint(pen: CanvasRenderingContext2D, are_open: [Bool]) {
+  pen.scale(F64(pen.canvas.width) / width, F64(pen.canvas.height) / height)
   bay = width / F64(are_open.size)
   paint_rampart(pen, bay / 2.0, width - bay / 2.0)
   for i, is_open in are_open {

@@ -2,6 +2,7 @@
 import browser
 import widgets/dialog
 import ./brief { Stars }
+import ./easel { keep_painted }
 import ./figure { Figure }
 import ./film
 import ./game
@@ -24,10 +25,7 @@ pub view Victory(round: Round, emblem: Plate) {
         height={picture_size}
         role="img"
         aria-label="The emblem's pattern in moonlight"
-        on.mount={picture.show(
-          element,
-          film.develop_moonlight(Light.through(emblem, Shutter {}), picture_size),
-        )}
+        on.mount={await keep_painted(element, pen => paint_moonlight(pen, emblem))}
       ></canvas>
     </div>
     <div class="story">
@@ -45,6 +43,10 @@ pub view Victory(round: Round, emblem: Plate) {
       </button>
     </div>
   </dialog.Dialog>
+}
+
+fn paint_moonlight(pen: CanvasRenderingContext2D, emblem: Plate) {
+  picture.show(pen, film.develop_moonlight(Light.through(emblem, Shutter {}), picture_size))
 }
 
 fn describe_cost(round: Round) -> Text {
