@@ -1,5 +1,5 @@
 import test_tabs { BrowserTab, css, open_tab, role }
-import ./player { chart_cell, color_in, emblem_wall, plate, point_at_cell, punch }
+import ./player { chart_cell, color_in, drag, emblem_wall, gate_face, plate, point_at_cell, punch }
 
 with test_tabs
 
@@ -82,4 +82,21 @@ test "only lit pairs are joined, and a join follows a dragged hole" {
   tab.pointer_down()
   point_at_cell(tab, plate(), "C7")
   expect joined(tab) == ["E6 C7"]
+}
+
+test "a wall with no holes lit has no stripe lines" {
+  tab = open_tab("/?gate=5")
+  drag(tab, gate_face(), ["B1", "D3"])
+  for button in ["Expose", "B1", "D1", chart_cell(2, 0)] { tab.click(button) }
+  expect tab.texts(css(".light-meter")) == ["0 holes lit", "2 holes lit"]
+  expect lines_on(tab, "emblem-wall") == [] and lines_on(tab, "trial-wall").size == 5
+  expect tab.texts(css(".readout")) == ["2 right: 0 in the emblem, 1 on your plate (stray)"]
+}
+
+test "a wall with one hole lit has its stripe lines" {
+  tab = open_tab("/?gate=5")
+  drag(tab, gate_face(), ["A1", "D3"])
+  for button in ["Expose", chart_cell(2, 0)] { tab.click(button) }
+  expect tab.texts(css(".emblem-wall .light-meter")) == ["1 hole lit"]
+  expect lines_on(tab, "emblem-wall").size == 5
 }
