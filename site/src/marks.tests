@@ -1,3 +1,4 @@
+import random
 import test_tabs { BrowserTab, css, open_tab, role }
 import ./player { chart_cell, color_in, drag, emblem_wall, gate_face, plate, point_at_cell, punch }
 
@@ -99,4 +100,28 @@ test "a wall with one hole lit has its stripe lines" {
   for button in ["Expose", chart_cell(2, 0)] { tab.click(button) }
   expect tab.texts(css(".emblem-wall .light-meter")) == ["1 hole lit"]
   expect lines_on(tab, "emblem-wall").size == 5
+}
+
+test "through any window, a wall has stripe lines just when light reaches it" {
+  set_time_limit(2m)
+  (emblem, own) = ([(0, 1), (6, 2), (3, 3), (1, 4), (4, 5)], [(1, 0), (2, 2), (5, 5)])
+  tab = open_tab("/?gate=5")
+  for (column, row) in own { tab.click(name(column, row)) }
+  tab.click(chart_cell(2, 0))
+  var rng = random.new(1), seen = Set<List<Bool>>()
+  for _ in 0..20 {
+    // Every window is 3 by 2, so the choice always fits.
+    (left, top) = (rng.below(5), rng.below(6))
+    drag(tab, gate_face(), [name(left, top), name(left + 2, top + 1)])
+    if rng.below(4) > 0 { tab.press("l") }
+    is_paid = tab.is_visible("On the wall")
+    are_lit = [if is_paid { emblem.list() } else { [] }, own.list()]
+      .map(holes => holes.any(((x, y)) => left <= x <= left + 2 and top <= y <= top + 1))
+      .list()
+    expect ["emblem", "trial"].map(wall => tab.count(css(".{wall}-wall .stripes line"))).list()
+      == are_lit.map(is_lit => if is_lit { 5 } else { 0 })
+    if is_paid { seen.add(are_lit) }
+  }
+
+  expect seen.size == 4
 }
