@@ -24,7 +24,7 @@ pub view EmblemWall() {
           size={picture_size}
           label="The emblem's light"
         />
-        <StripeLines/>
+        <StripeLines light={light}/>
         if @shows_ruler { <Ruler beam={lantern.beam}/> }
       } else {
         <p class="unlit">
@@ -54,7 +54,7 @@ pub view TrialWall() {
           "No light gets through."<small>"The shutter covers all of your holes."</small>
         </p>
       } else {
-        <StripeLines/>
+        <StripeLines light={game.trial_light}/>
         if @shows_ruler { <Ruler beam={lantern.beam}/> }
       }
     </div>
