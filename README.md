@@ -20,6 +20,7 @@ It's written in Stet, whose pages are experimental. It has been tried only in Ch
 
     stet run --watch    # serves it at http://127.0.0.1:8080
     stet test           # needs Node 22.15 or later, and Chromium
+    stet test --scripts # also runs test/ on the built page, which needs Python 3.10 or later
     stet prove
     stet release        # writes the site to site/dist
 
@@ -58,8 +59,8 @@ reverse. A cell says how many pairs of lit holes have that spacing, in the emble
 - Your own counts always show, and follow a dragged hole. A read cell is matched, missing (you have
   fewer) or stray (you have more). An unread cell is none of these.
 - Choosing a cell names it with both counts, draws lines along its bright stripes on each lit wall,
-  and joins your lit pairs that have it. Choosing it again, closing the shutter past it or leaving
-  the gate clears the choice.
+  and joins your lit pairs that have it. A wall with no holes lit gets no lines. Choosing the cell
+  again, closing the shutter past it or leaving the gate clears the choice.
 - A hinted spacing that's unread shows "at least 1", on the no-shutter chart only. A hint that isn't
   aimed prefers a spacing which that chart hasn't read, then one that your plate lacks, and then the
   widest.
@@ -79,6 +80,20 @@ These must always hold:
 - A hint costs one and names a spacing that really occurs, aimed or not. Aiming tells nothing about
   the emblem, and the gauge uses only paid pictures.
 - With no cell chosen, hints come in the order above.
+
+## Touch, contrast and drawing
+
+These must always hold. They're tested, and not proved.
+
+- A tap changes just the cell that was pressed, on any screen and at any text size. Neither plate
+  moves while it's pressed, so text above them keeps the room of its longest wording. A press that
+  slides into another cell is a drag.
+- A finger reaches every window that a mouse does.
+- The page shows your true score, shutter and paid pictures, and never a picture that you haven't
+  paid for.
+- That's so in high contrast too, in a dark or a light theme. An earned star is solid there and the
+  rest are hollow, the blades are hatched, and a hole still shows under them.
+- After the browser's graphics restart, every picture comes back by itself, at no cost.
 
 ## The rules, and how each is kept
 
@@ -146,7 +161,8 @@ try. These are proved of every play, at every gate:
 - A gate starts shut and unpaid for, with its own starting plate. That this plate isn't already an
   answer is only tested.
 - "On to …" leads to the next shut gate, as described under "Where the brief was silent".
-- A tap changes just its own cell, and a dragged hole never lands on another.
+- A tap changes just its own cell, and a dragged hole never lands on another. Which cell is under
+  the pointer is only tested.
 - "Start over" runs only after a yes.
 - A random wild gate is shut. That one is always found, and its number of holes, are only tested.
 - A link's gate hides an emblem that the forge would give that same link. That it's the very emblem
@@ -158,8 +174,9 @@ try. These are proved of every play, at every gate:
 page hands the rules your present beam, shutter, plate and chosen cell. So are Undo, the gauge, which
 cells of the chart are shown or outlined, and when a choice is cleared. One test plays the page at
 random in two tabs, beside a plain model of the rules and the chart, and another does that with the
-forge. No test can read a style's color, so the chart's colors and marks, and the try button under
-the pointer, were only looked at.
+forge. The scripts in test/ drive Chromium itself, to emulate large text and high contrast and to
+crash its graphics. They check that marks stand out, but not which colors they have. So the chart's
+colors and marks, and the try button under the pointer, were only looked at.
 
 **Keeping the emblem hidden.** The compiler keeps the page's views from decoding a link. But they
 could read the emblem from a gate's saved form, so only tests show that none gives it away.
@@ -202,7 +219,7 @@ no notice. A killed browser, or two tabs that play at once, can lose plays, as "
 
 ## The code
 
-It's all in site/src, with each file's tests and styles beside it.
+It's all in site/src, with each file's tests and styles beside it. test/ has the scripts.
 
 | Files | What they have |
 |-|-|
@@ -213,6 +230,7 @@ It's all in site/src, with each file's tests and styles beside it.
 | progress | What's saved, how it's read back, and which gate comes next, with their claims |
 | journey, game, lantern, keys | The state |
 | sky, towers, frost | The scenery, painted on canvases |
+| easel | What keeps every canvas painted |
 | app and the rest | The views |
 
 The page uses Stet's look, icons, dialog, toasts, tooltips, shortcuts, range_slider and extra/undo.
