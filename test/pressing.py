@@ -104,6 +104,19 @@ def test_nothing_moves_while_it_is_pressed(browser):
     assert not failures, "\n".join(["", *failures])
 
 
+def test_a_new_scroll_bar_moves_nothing(browser):
+    with browser.tab(gate=5, height=1200) as tab:
+        plate, width = tab.box("#trial"), tab.run("document.body.clientWidth")
+        tab.mouse("mousePressed", *tab.middle("#trial-C4"))
+
+        # This stands for text below the plate that wraps, in a window that the page only just fits.
+        tab.each(".notebook", "it.style.paddingBottom = '1000px'")
+        assert tab.run("document.body.clientWidth") < width and tab.box("#trial") == plate
+        tab.mouse("mouseReleased", *tab.middle("#trial-C4"))
+        assert tab.punched() == ["C4"] and tab.box(".page")["width"] < width
+
+
 with Browser() as browser:
+    test_a_new_scroll_bar_moves_nothing(browser)
     test_nothing_moves_while_it_is_pressed(browser)
     test_a_tap_that_slips_punches_its_own_cell(browser)
