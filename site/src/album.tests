@@ -1,5 +1,5 @@
 import test_tabs { css, open_tab }
-import ./player { color_in, drag, emblem_wall, gate_face, punch, sample }
+import ./player { Tally, color_in, drag, emblem_wall, gate_face, punch, sample, tally }
 
 with test_tabs
 
@@ -30,5 +30,5 @@ test "a long round keeps and counts every exposure" {
   }
 
   tab.reload()
-  expect tab.count(css(".print")) == 12 and tab.texts(css(".brief dd")) == ["12", "0", "5"]
+  expect tab.count(css(".print")) == 12 and tally(tab) == Tally { exposures: 12, hints: 0, par: 5 }
 }

@@ -1,6 +1,9 @@
 import test_tabs { BrowserTab, css, open_blank_tab, open_tab }
 import ./plate { Plate }
-import ./player { chart_cell, chart_of, drag, emblem_wall, gate_face, point_at_cell, punch }
+import ./player {
+  Tally, chart_cell, chart_of, drag, emblem_wall, gate_face, listed_hints, point_at_cell, punch,
+  tally,
+}
 import ./seal
 
 with test_tabs
@@ -21,8 +24,6 @@ fn look_of(tab: BrowserTab, right: Int, down: Int) -> List<Text> {
       .map(name => Text(name))
 }
 
-fn spent(tab: BrowserTab) -> List<Text> { tab.texts(css(".brief dd"))[..2].list() }
-
 test "ruby and sapphire read the whole chart between them, whichever beam is chosen afterward" {
   tab = open_tab("/?gate=5")
   expect having(tab, "unread").size == 84
@@ -37,7 +38,7 @@ test "ruby and sapphire read the whole chart between them, whichever beam is cho
   tab.click("Jade")
   expect chart_of(tab) == whole
   tab.reload()
-  expect chart_of(tab) == whole and spent(tab) == ["2", "0"]
+  expect chart_of(tab) == whole and tally(tab) == Tally { exposures: 2, hints: 0, par: 2 }
 }
 
 test "a read cell is matched, stray or missing, and an unread one is none of those" {
@@ -60,7 +61,7 @@ test "a crowded exposure reads nothing, and a smaller window has a chart of its 
   tab = open_tab("/?gate=6")
   for button in ["Sapphire", "Expose"] { tab.click(button) }
   expect tab.is_visible(emblem_wall()) and tab.texts(css(".comparison strong")) == ["0% alike."]
-  expect spent(tab) == ["1", "0"] and having(tab, "unread").size == 84
+  expect tally(tab) == Tally { exposures: 1, hints: 0, par: 3 } and having(tab, "unread").size == 84
   expect tab.is_visible(crowded_advice)
 
   drag(tab, gate_face(), ["D1", "G7"])
@@ -101,7 +102,7 @@ fn emblem_pairs(tab: BrowserTab) -> Int {
 test "a hint shows as at least 1, with no shutter only, until its cell is read" {
   tab = open_tab("/?gate=5")
   tab.click("Take a hint")
-  expect tab.texts(css(".hints li strong")) == ["6 right, 1 down"]
+  expect listed_hints(tab) == ["6 right, 1 down"]
   expect having(tab, "at least 1") == ["6 right, 1 down"]
   expect look_of(tab, 6, 1) == ["≥1", "0", "unread", "hinted"]
   drag(tab, gate_face(), ["A1", "G6"])
@@ -130,7 +131,7 @@ test "an exposure that was saved before there was a chart is read" {
       + `"shutter":{"left":0,"right":6,"top":0,"bottom":6}}],"hints":[],"is_open":false}}}`,
   )
   tab.visit("/?gate=3")
-  expect spent(tab) == ["1", "0"]
+  expect tally(tab) == Tally { exposures: 1, hints: 0, par: 1 }
   expect having(tab, "1") == ["4 right", "2 left, 3 down", "2 right, 3 down"]
 }
 

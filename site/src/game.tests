@@ -2,7 +2,7 @@
 // none of the game's code.
 import random
 import test_tabs { BrowserTab, css, open_tab }
-import ./player { chart_cell, chart_of }
+import ./player { chart_cell, chart_of, listed_hints, tally }
 
 with test_tabs
 
@@ -128,10 +128,10 @@ fn target(seat: Seat, work: Work, named: [Text]) -> (Int, Int)? {
 // Takes a hint. Unless it was aimed at a true step, none that was left may have been a better one.
 fn take_best_hint(seat: Seat, work: Work) -> Outcome {
   tab = seat.tab
-  named = tab.texts(css(".hints li strong"))
+  named = listed_hints(tab)
   aimed = target(seat, work, named)
   tab.click("Take a hint")
-  newest = tab.texts(css(".hints li strong"))[named.size]
+  newest = listed_hints(tab)[named.size]
   if aimed is some(step) and stripes(work.emblem).has(step) {
     expect newest == hint_words(step.0, step.1)
     return :hint_hit
@@ -214,7 +214,8 @@ fn try_plate(edit seat: Seat, edit work: Work) -> Outcome {
 
 fn expect_page_to_show(seat: Seat, work: Work) {
   tab = seat.tab
-  expect tab.texts(css(".brief dd"))[..2] == ["{work.shots.size}", "{work.hints}"]
+  counts = tally(tab)
+  expect counts.exposures == work.shots.size and counts.hints == work.hints
   expect tab.count(css(".gate-panel .figure")) == Int(work.is_open)
   expect tab.count(css("#trial [aria-pressed='true']")) == work.trial.size
   expect work.trial.all(hole => tab.attribute(name(hole), "aria-pressed") == "true")
@@ -235,7 +236,7 @@ fn expect_page_to_show(seat: Seat, work: Work) {
   expect tab.texts(css(".print .score")).map(score => score == "100% alike")
     == work.shots.map(shot => work.agrees_in(shot))
 
-  hints = tab.texts(css(".hints li strong"))
+  hints = listed_hints(tab)
   true_hints = stripes(work.emblem).map(((down, right)) => hint_words(down, right))
   expect Set.of(hints).size == work.hints and hints.all(hint => true_hints.has(hint))
   expect chart_of(tab) == work.chart(seat.shot.opening, hints)

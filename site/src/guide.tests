@@ -1,6 +1,6 @@
 import test_tabs { css, open_tab, role }
 import ./beam { Beam }
-import ./player { chart_cell, punched }
+import ./player { Tally, chart_cell, gate_title, punched, tally }
 
 with test_tabs
 
@@ -32,10 +32,10 @@ test "starting over asks first, and then forgets everything" {
   tab = open_tab("/")
   for button in ["Expose", "A1", "How to play", "Start over…"] { tab.click(button) }
   tab.press("escape")
-  expect tab.texts(css(".brief dd")) == ["1", "0", "1"]
+  expect tally(tab) == Tally { exposures: 1, hints: 0, par: 1 }
   tab.click("Start over…")
   tab.click("Forget it all")
-  expect tab.texts(css(".brief dd")) == ["0", "0", "1"] and tab.count(role(:dialog)) == 0
+  expect tally(tab) == Tally { exposures: 0, hints: 0, par: 1 } and tab.count(role(:dialog)) == 0
   expect punched(tab) == ["C3", "D5"] and tab.is_disabled("Undo")
 }
 
@@ -43,10 +43,11 @@ test "starting over forgets the other gates too, in every tab, and goes back to 
   (tab, other) = (open_tab("/?gate=3"), open_tab("/?gate=2c15e81951e98155"))
   for button in ["Expose", "A1"] { other.click(button) }
   for button in ["Expose", "How to play", "Start over…", "Forget it all"] { tab.click(button) }
-  expect tab.texts(css(".brief h2")) == ["The Outer Gate"]
+  expect gate_title(tab) == "The Outer Gate"
   tab.back()
-  expect tab.texts(css(".brief h2, .brief dd")) == ["The Archers’ Gate", "0", "0", "1"]
-  expect other.texts(css(".brief dd")) == ["0", "0", "1"]
+  expect gate_title(tab) == "The Archers’ Gate"
+  expect tally(tab) == Tally { exposures: 0, hints: 0, par: 1 }
+  expect tally(other) == Tally { exposures: 0, hints: 0, par: 1 }
   expect punched(other) == [] and other.is_disabled("Undo")
 }
 

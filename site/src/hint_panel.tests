@@ -1,5 +1,5 @@
 import test_tabs { BrowserTab, css, open_tab }
-import ./player { chart_cell, drag, gate_face, punch, punched }
+import ./player { chart_cell, drag, gate_face, listed_hints, punch, punched, tally }
 
 with test_tabs
 
@@ -17,13 +17,13 @@ test "a double click buys one hint" {
   tab = open_tab("/?gate=6")
   tab.click("Take a hint")
   tab.double_click("Take a hint")
-  expect tab.texts(css(".hints li strong")) == ["6 right, 4 down", "6 right, 2 down"]
+  expect listed_hints(tab) == ["6 right, 4 down", "6 right, 2 down"]
 }
 
 test "a hint's sketch leans the way that its words say" {
   tab = open_tab("/?gate=2")
   tab.click("Take a hint")
-  expect tab.texts(css(".hints li strong")) == ["2 left, 4 down"]
+  expect listed_hints(tab) == ["2 left, 4 down"]
   (upper, lower) = (css(".hints circle[cy='-4']"), css(".hints circle[cy='4']"))
   expect tab.attribute(upper, "cx") == "2" and tab.attribute(lower, "cx") == "-2"
   expect tab.attribute(css(".hints li path"), "d") == "M 2 -4 H -2 V 4"
@@ -35,7 +35,7 @@ test "a hint prefers a spacing that the no-shutter chart hasn't read" {
   is_shuttered = each(false, true)
   if is_shuttered { tab.type("Bottom blade", "6") }
   for button in ["Expose", "Take a hint"] { tab.click(button) }
-  [named] = tab.texts(css(".hints li strong")) else panic("there isn't one hint")
+  [named] = listed_hints(tab) else panic("there isn't one hint")
   if is_shuttered {
     expect named == "6 right, 1 down"
   } else {
@@ -53,12 +53,6 @@ fn aimed_at(spacing: Str) -> Text {
 
 fn line(tab: BrowserTab) -> Text { tab.texts(css(".offer p"))[0] }
 
-fn listed(tab: BrowserTab) -> List<Text> { tab.texts(css(".hints li strong")) }
-
-fn cost(tab: BrowserTab) -> Int {
-  tab.texts(css(".brief dd"))[..2].sum(count => count.to_int() else panic("it isn't a count"))
-}
-
 // What a cell of the chart says of the emblem, such as "unread".
 fn reading(tab: BrowserTab, right: Int, down: Int) -> Text {
   words = tab.texts(css("#spacing_{right}_{down} .sr-only"))[0]
@@ -69,13 +63,13 @@ test "either of a spacing's cells aims the hint, for free, and the hint survives
   tab = open_tab("/?gate=5")
   expect line(tab) == unaimed
   tab.click(each(chart_cell(-2, 1), chart_cell(2, -1)))
-  expect line(tab) == aimed_at("2 left, 1 down") and cost(tab) == 0
+  expect line(tab) == aimed_at("2 left, 1 down") and tally(tab).cost() == 0
   tab.click("Take a hint")
-  expect listed(tab) == ["2 left, 1 down"] and cost(tab) == 1
+  expect listed_hints(tab) == ["2 left, 1 down"] and tally(tab).cost() == 1
   expect tab.attribute(css(".hints li path"), "d") == "M 2 -1 H -2 V 1"
   expect reading(tab, -2, 1) == "at least 1" and reading(tab, 2, -1) == "at least 1"
   tab.reload()
-  expect listed(tab) == ["2 left, 1 down"] and cost(tab) == 1
+  expect listed_hints(tab) == ["2 left, 1 down"] and tally(tab).cost() == 1
 }
 
 test "a cell stays chosen once it's been named, but aims no more" {
@@ -83,7 +77,7 @@ test "a cell stays chosen once it's been named, but aims no more" {
   for button in [chart_cell(-2, 1), "Take a hint"] { tab.click(button) }
   expect tab.attribute(chart_cell(-2, 1), "aria-pressed") == "true" and line(tab) == unaimed
   tab.click("Take a hint")
-  expect listed(tab) == ["2 left, 1 down", "6 right, 1 down"] and cost(tab) == 2
+  expect listed_hints(tab) == ["2 left, 1 down", "6 right, 1 down"] and tally(tab).cost() == 2
 }
 
 test "a cell above the center aims at its reverse, and a cleared choice aims nothing" {
@@ -94,7 +88,7 @@ test "a cell above the center aims at its reverse, and a cleared choice aims not
 
   expect line(tab) == unaimed
   tab.click("Take a hint")
-  expect listed(tab) == ["1 right, 2 down", "6 right, 1 down"]
+  expect listed_hints(tab) == ["1 right, 2 down", "6 right, 1 down"]
 }
 
 test "a cell that the no-shutter chart has read doesn't aim the hint, and an unread one does" {
@@ -102,8 +96,8 @@ test "a cell that the no-shutter chart has read doesn't aim the hint, and an unr
   for button in ["Ruby", "Expose", chart_cell(4, 4)] { tab.click(button) }
   expect reading(tab, 4, 4) == "1" and line(tab) == unaimed
   for button in ["Take a hint", chart_cell(1, 3), "Take a hint"] { tab.click(button) }
-  expect listed(tab)[0] is "3 right, 2 down" | "2 left, 3 down"
-  expect listed(tab)[1..] == ["1 right, 3 down"] and cost(tab) == 3
+  expect listed_hints(tab)[0] is "3 right, 2 down" | "2 left, 3 down"
+  expect listed_hints(tab)[1..] == ["1 right, 3 down"] and tally(tab).cost() == 3
 }
 
 test "a hint can be aimed at a spacing that the plate has, and leaves the plate alone" {
@@ -118,7 +112,7 @@ test "a hint that's aimed from a window is about the whole emblem" {
   tab = open_tab("/?gate=6")
   drag(tab, gate_face(), ["A1", "C3"])
   for button in [chart_cell(0, 2), "Take a hint"] { tab.click(button) }
-  expect listed(tab) == ["2 down"] and reading(tab, 0, 2) == "unread"
+  expect listed_hints(tab) == ["2 down"] and reading(tab, 0, 2) == "unread"
   tab.click("Open the shutter")
   expect reading(tab, 0, 2) == "at least 1"
 }
@@ -126,7 +120,7 @@ test "a hint that's aimed from a window is about the whole emblem" {
 test "a crowded exposure reads nothing, so a cell within its reach still aims the hint" {
   tab = open_tab("/?gate=9")
   for button in ["Sapphire", "Expose", chart_cell(1, 0), "Take a hint"] { tab.click(button) }
-  expect listed(tab) == ["1 right"] and cost(tab) == 2
+  expect listed_hints(tab) == ["1 right"] and tally(tab).cost() == 2
 }
 
 test "nothing is aimed at an open gate, which keeps its stars" {
@@ -154,18 +148,18 @@ test "a choice that the shutter has closed past aims nothing" {
   tab.type("Right blade", "3")
   expect line(tab) == unaimed
   tab.click("Take a hint")
-  expect listed(tab) == ["6 right, 1 down"]
+  expect listed_hints(tab) == ["6 right, 1 down"]
 }
 
 test "a hint that's aimed at a spacing which the emblem lacks costs one, and names a true one" {
   tab = open_tab("/?gate=5")
   tab.click(chart_cell(1, 0))
-  expect line(tab) == aimed_at("1 right") and cost(tab) == 0
+  expect line(tab) == aimed_at("1 right") and tally(tab).cost() == 0
   tab.click("Take a hint")
-  expect listed(tab) == ["6 right, 1 down"] and cost(tab) == 1
+  expect listed_hints(tab) == ["6 right, 1 down"] and tally(tab).cost() == 1
   expect reading(tab, 1, 0) == "unread" and line(tab) == aimed_at("1 right")
   tab.reload()
-  expect listed(tab) == ["6 right, 1 down"] and cost(tab) == 1
+  expect listed_hints(tab) == ["6 right, 1 down"] and tally(tab).cost() == 1
 }
 
 test "a spacing that another tab has named aims nothing here" {
@@ -174,5 +168,5 @@ test "a spacing that another tab has named aims nothing here" {
   for button in [chart_cell(-2, 1), "Take a hint"] { other.click(button) }
   expect line(tab) == unaimed
   tab.click("Take a hint")
-  expect listed(other) == ["2 left, 1 down", "6 right, 1 down"]
+  expect listed_hints(other) == ["2 left, 1 down", "6 right, 1 down"]
 }

@@ -1,5 +1,5 @@
 import test_tabs { css, open_blank_tab, open_tab }
-import ./player { drag, gate_face, punch, punched }
+import ./player { Tally, drag, gate_face, gate_title, listed_hints, punch, punched, tally }
 
 with test_tabs
 
@@ -15,7 +15,7 @@ test "a reload keeps the plate, and gives back no exposure or hint" {
   tab.click("Take a hint")
   punch(tab, "B2 F6")
   tab.reload()
-  expect tab.texts(css(".brief dd")) == ["2", "1", "2"]
+  expect tally(tab) == Tally { exposures: 2, hints: 1, par: 2 }
   expect punched(tab) == ["B2", "F6"] and tab.is_visible("2 of 4 holes")
   expect tab.is_visible("Uncovered: A1–D7") and tab.is_disabled("On the wall")
 }
@@ -24,9 +24,9 @@ test "the page opens at the first gate that's still shut" {
   tab = open_tab("/")
   punch(tab, "D5 F3")
   tab.click("Try it in the gate")
-  expect tab.texts(css(".brief h2")) == ["The Outer Gate"]
+  expect gate_title(tab) == "The Outer Gate"
   tab.visit(each("/", "/?gate=12"))
-  expect tab.texts(css(".brief h2")) == ["The Leaning Gate"]
+  expect gate_title(tab) == "The Leaning Gate"
 }
 
 test "two tabs at one gate share its exposures, and Undo leaves the other's work alone" {
@@ -37,7 +37,7 @@ test "two tabs at one gate share its exposures, and Undo leaves the other's work
   first.click("Ruby")
   first.click("Expose")
   expect punched(first) == ["A1", "B2"] and first.is_disabled("Undo")
-  expect second.texts(css(".brief dd")) == ["2", "0", "1"]
+  expect tally(second) == Tally { exposures: 2, hints: 0, par: 1 }
 }
 
 test "a saved hint that isn't true is never shown" {
@@ -56,10 +56,10 @@ test "a damaged save shuts every gate, and its text is kept" {
   damaged = (tab.stored(:local, "progress") else panic("nothing was saved")) + "]"
   tab.store(:local, "progress", damaged)
   tab.reload()
-  expect tab.texts(css(".brief dd")) == ["0", "0", "1"] and tab.is_visible(damage_notice)
+  expect tally(tab) == Tally { exposures: 0, hints: 0, par: 1 } and tab.is_visible(damage_notice)
   tab.click("Take a hint")
   tab.reload()
-  expect tab.texts(css(".brief dd")) == ["0", "1", "1"]
+  expect tally(tab) == Tally { exposures: 0, hints: 1, par: 1 }
   expect tab.stored(:local, "progress.unread") == damaged
 }
 
@@ -79,12 +79,14 @@ test "damage to one gate's round costs only that gate, and the player is told" {
   damaged = saved.replace(`"right":3`, `"right":2`)
   tab.store(:local, "progress", damaged)
   tab.reload()
-  expect tab.is_visible("Gate 2, 3 stars") and tab.texts(css(".brief dd")) == ["0", "0", "1"]
+  expect tab.is_visible("Gate 2, 3 stars")
+  expect tally(tab) == Tally { exposures: 0, hints: 0, par: 1 }
   expect tab.is_visible(damage_notice)
 
   tab.click("Expose")
   tab.reload()
-  expect tab.is_visible("Gate 2, 3 stars") and tab.texts(css(".brief dd")) == ["1", "0", "1"]
+  expect tab.is_visible("Gate 2, 3 stars")
+  expect tally(tab) == Tally { exposures: 1, hints: 0, par: 1 }
   expect not tab.is_visible(damage_notice)
   expect tab.stored(:local, "progress.replaced") == damaged
 }
@@ -105,9 +107,9 @@ test "a round that's saved under another gate is ignored, and the other gates ke
 
   tab.click("Take a hint")
   tab.reload()
-  expect tab.texts(css(".hints li strong")) == ["6 right"] and tab.is_visible("0 of 13 holes")
+  expect listed_hints(tab) == ["6 right"] and tab.is_visible("0 of 13 holes")
   tab.click("Gate 2, 0 stars")
-  expect tab.texts(css(".brief dd")) == ["1", "0", "1"]
+  expect tally(tab) == Tally { exposures: 1, hints: 0, par: 1 }
 }
 
 test "the game goes on when nothing can be saved" {
@@ -116,5 +118,5 @@ test "the game goes on when nothing can be saved" {
   tab.visit("/")
   tab.click("Expose")
   punch(tab, "D5 F3")
-  expect punched(tab) == ["C3", "F3"] and tab.texts(css(".brief dd")) == ["1", "0", "1"]
+  expect punched(tab) == ["C3", "F3"] and tally(tab) == Tally { exposures: 1, hints: 0, par: 1 }
 }

@@ -1,6 +1,8 @@
 import random
 import test_tabs { BrowserTab, css, open_tab, role }
-import ./player { chart_cell, color_in, drag, emblem_wall, gate_face, plate, point_at_cell, punch }
+import ./player {
+  Tally, chart_cell, color_in, drag, emblem_wall, gate_face, plate, point_at_cell, punch, tally,
+}
 
 with test_tabs
 
@@ -50,7 +52,7 @@ test "a chosen spacing joins my pairs, and marks its bright stripes on each lit 
 
   tab.click("Ruby")
   expect lines_on(tab, "trial-wall").size == 7 and lines_on(tab, "emblem-wall") == []
-  expect tab.texts(css(".brief dd")) == ["1", "0", "1"]
+  expect tally(tab) == Tally { exposures: 1, hints: 0, par: 1 }
   tab.click(chart_cell(3, 0))
   expect tab.count(css(".marks")) == 0
 }

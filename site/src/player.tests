@@ -67,3 +67,23 @@ pub fn chart_of(tab: BrowserTab) -> List<Text> {
   expect cells == cells.reversed()
   cells[cells.size / 2..].list()
 }
+
+// The three counts above the bench.
+pub data Tally { exposures: Int, hints: Int, par: Int }
+
+pub fn tally(tab: BrowserTab) -> Tally {
+  shown = tab.texts(css(".brief dd"))
+  counts = shown.map(count => count.to_int() else panic("it isn't a count"))
+  expect counts.size == 3 and shown == counts.map(count => "{count}")
+  Tally { exposures: counts[0], hints: counts[1], par: counts[2] }
+}
+
+pub fn Tally.cost(self) -> Int { @exposures + @hints }
+
+// The spacings that hints have named, in the order that they were bought.
+pub fn listed_hints(tab: BrowserTab) -> List<Text> { tab.texts(css(".hints li strong")) }
+
+pub fn gate_title(tab: BrowserTab) -> Text {
+  [title] = tab.texts(css(".brief h2")) else panic("there isn't one title")
+  title
+}

@@ -1,5 +1,5 @@
 import test_tabs { css, open_tab }
-import ./player { color_in, drag, gate_face, punch, punched }
+import ./player { color_in, drag, gate_face, gate_title, punch, punched }
 
 with test_tabs
 
@@ -9,7 +9,7 @@ test "each gate keeps its own plate and shutter, and Undo doesn't cross between 
   tab.click("Expose")
   tab.click("B2")
   tab.click("Gate 5, 0 stars")
-  expect tab.texts(css(".brief h2")) == ["The Queen’s Gate"]
+  expect gate_title(tab) == "The Queen’s Gate"
   expect punched(tab) == [] and tab.is_disabled("Undo") and tab.is_enabled("Expose")
   expect tab.value("Right blade") == "7"
   tab.back()

@@ -1,5 +1,5 @@
 import test_tabs { css, open_tab, role }
-import ./player { has_leaning_stripes, punch }
+import ./player { gate_title, has_leaning_stripes, punch }
 
 with test_tabs
 
@@ -59,5 +59,5 @@ test "the forge shows the light of the emblem that's being made" {
 test "a broken link says so" {
   tab = open_tab("/?gate=9e3779b9")
   expect tab.is_visible("That link leads to no gate. It may have been cut short.")
-  expect tab.texts(css(".brief h2")) == ["The Outer Gate"]
+  expect gate_title(tab) == "The Outer Gate"
 }

@@ -2,7 +2,7 @@ import json
 import test_tabs { css, open_blank_tab, open_tab, role }
 import ./grid
 import ./plate { Plate }
-import ./player { color_in, emblem_wall, punch, punched }
+import ./player { Tally, color_in, emblem_wall, gate_title, punch, punched, tally }
 
 with test_tabs
 
@@ -32,7 +32,7 @@ test "an opened gate shows its emblem and what it cost, and leads on to the next
   expect tab.count(css(".victory .earned")) == 2 and tab.count(css(".brief .earned")) == 2
 
   tab.click(css(".victory a", text: "On to The Windward Gate"))
-  expect tab.texts(css(".brief h2")) == ["The Windward Gate"] and tab.count(role(:dialog)) == 0
+  expect gate_title(tab) == "The Windward Gate" and tab.count(role(:dialog)) == 0
 }
 
 test "once a gate is open its light is free, and its score stays as it was" {
@@ -44,7 +44,7 @@ test "once a gate is open its light is free, and its score stays as it was" {
   tab.click("Stay and play with the light")
   expect tab.texts(css(".brief a")) == ["On to The Leaning Gate"]
   tab.click("Sapphire")
-  expect tab.is_visible(emblem_wall()) and tab.texts(css(".brief dd")) == ["1", "0", "1"]
+  expect tab.is_visible(emblem_wall()) and tally(tab) == Tally { exposures: 1, hints: 0, par: 1 }
   expect tab.is_disabled("A1") and tab.is_disabled("Undo") and tab.is_disabled("Take a hint")
   tab.click("See the emblem")
   expect tab.is_visible("The Twins") and punched(tab) == ["C4", "F4"]
@@ -56,7 +56,7 @@ test "going back to an open gate doesn't celebrate it again" {
   tab.click("Try it in the gate")
   tab.click(css(".victory a"))
   tab.back()
-  expect tab.texts(css(".brief h2")) == ["The Outer Gate"] and tab.count(role(:dialog)) == 0
+  expect gate_title(tab) == "The Outer Gate" and tab.count(role(:dialog)) == 0
 }
 
 test "an open wild gate leads on to the first gate that's still shut, whatever its seal" {
@@ -109,5 +109,5 @@ test "the whole citadel can be opened" {
 
   // With no gate left to open, the page starts at the first and leads nowhere.
   tab.visit("/")
-  expect tab.texts(css(".brief h2")) == ["The Outer Gate"] and tab.count(css(".brief a")) == 0
+  expect gate_title(tab) == "The Outer Gate" and tab.count(css(".brief a")) == 0
 }
