@@ -1,5 +1,5 @@
 import test_tabs { css, open_tab }
-import ./player { Tally, color_in, drag, emblem_wall, gate_face, punch, sample, tally }
+import ./player { Tally, color_in, drag, emblem_wall, gate_face, press_each, punch, sample, tally }
 
 with test_tabs
 
@@ -26,7 +26,7 @@ test "a long round keeps and counts every exposure" {
   tab = open_tab("/?gate=9")
   for line in 1..=3 {
     tab.type("Left blade", "{line}")
-    for key in "lclclclc".chars { tab.press("{key}") }
+    press_each(tab, ["l", "c", "l", "c", "l", "c", "l", "c"])
   }
 
   tab.reload()

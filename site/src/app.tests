@@ -1,11 +1,11 @@
 import test_tabs { css, open_tab }
-import ./player { chart_cell, emblem_wall, plate }
+import ./player { chart_cell, click_each, emblem_wall, plate }
 
 with test_tabs
 
 test "nothing runs off the side of a narrow screen" {
   tab = open_tab("/?gate=9")
-  for button in ["Expose", "Take a hint", "Take a hint"] { tab.click(button) }
+  click_each(tab, ["Expose", "Take a hint", "Take a hint"])
   for width in [320, 390, 600, 880, 1024, 1270] {
     tab.resize(width, 800)
     expect not tab.overflows_horizontally(css("html"))

@@ -1,8 +1,8 @@
 import test_tabs { BrowserTab, css, open_blank_tab, open_tab }
 import ./plate { Plate }
 import ./player {
-  Tally, chart_cell, chart_of, drag, emblem_wall, gate_face, listed_hints, point_at_cell, punch,
-  tally,
+  Tally, chart_cell, chart_of, click_each, drag, emblem_wall, gate_face, listed_hints,
+  open_with_touch, point_at_cell, press_each, punch, tally,
 }
 import ./seal
 
@@ -27,12 +27,12 @@ fn look_of(tab: BrowserTab, right: Int, down: Int) -> List<Text> {
 test "ruby and sapphire read the whole chart between them, whichever beam is chosen afterward" {
   tab = open_tab("/?gate=5")
   expect having(tab, "unread").size == 84
-  for button in ["Ruby", "Expose"] { tab.click(button) }
+  click_each(tab, ["Ruby", "Expose"])
   expect having(tab, "1") == ["6 right, 1 down", "5 left, 2 down", "4 right, 4 down"]
   expect having(tab, "0").size == 57 and having(tab, "unread").size == 24
   expect having(tab, "unread").all(name => not name.bytes.any(digit => digit is '4'..='6'))
 
-  for button in ["Sapphire", "Expose"] { tab.click(button) }
+  click_each(tab, ["Sapphire", "Expose"])
   expect having(tab, "1").size == 10 and having(tab, "0").size == 74
   whole = chart_of(tab)
   tab.click("Jade")
@@ -59,7 +59,7 @@ test "a read cell is matched, stray or missing, and an unread one is none of tho
 
 test "a crowded exposure reads nothing, and a smaller window has a chart of its own" {
   tab = open_tab("/?gate=6")
-  for button in ["Sapphire", "Expose"] { tab.click(button) }
+  click_each(tab, ["Sapphire", "Expose"])
   expect tab.is_visible(emblem_wall()) and tab.texts(css(".comparison strong")) == ["0% alike."]
   expect tally(tab) == Tally { exposures: 1, hints: 0, par: 3 } and having(tab, "unread").size == 84
   expect tab.is_visible(crowded_advice)
@@ -83,7 +83,7 @@ test "a crowded exposure reads nothing, and a smaller window has a chart of its 
 test "six lit holes are read, and seven aren't called crowded until they're exposed" {
   tab = open_tab("/?gate=9")
   drag(tab, gate_face(), ["A1", "D4"])
-  for button in ["Sapphire", "Expose"] { tab.click(button) }
+  click_each(tab, ["Sapphire", "Expose"])
   expect having(tab, "unread") == [] and emblem_pairs(tab) == 15
 
   drag(tab, gate_face(), ["A1", "E4"])
@@ -107,14 +107,14 @@ test "a hint shows as at least 1, with no shutter only, until its cell is read" 
   expect look_of(tab, 6, 1) == ["≥1", "0", "unread", "hinted"]
   drag(tab, gate_face(), ["A1", "G6"])
   expect look_of(tab, 6, 1) == ["?", "0", "unread"] and having(tab, "at least 1") == []
-  for button in ["Open the shutter", "Ruby", "Expose"] { tab.click(button) }
+  click_each(tab, ["Open the shutter", "Ruby", "Expose"])
   expect look_of(tab, 6, 1) == ["1", "0", "missing"]
 }
 
 test "an open gate's chart is all read, however crowded, and its stars are kept" {
   tab = open_tab("/?gate=9")
   punch(tab, "D1 B2 F2 D3 A4 C4 D4 E4 G4 D5 B6 F6 D7")
-  for button in ["Try it in the gate", "Stay and play with the light"] { tab.click(button) }
+  click_each(tab, ["Try it in the gate", "Stay and play with the light"])
   expect chart_of(tab).count(cell => cell.ends_with("(matched)")) == 84
   expect look_of(tab, 4, 0)[0] == "4" and look_of(tab, 2, 0)[0] == "3"
   expect look_of(tab, 0, 6)[0] == "1" and emblem_pairs(tab) == 78
@@ -205,7 +205,7 @@ test "a choice goes for good when the shutter closes past it, or the gate is lef
   match each("blade", "drag", "leave") {
     "blade" => tab.type("Right blade", "3")
     "drag" => drag(tab, gate_face(), ["A2", "G2"])
-    else => for gate in ["Gate 2, 0 stars", "Gate 1, 0 stars"] { tab.click(gate) }
+    else => click_each(tab, ["Gate 2, 0 stars", "Gate 1, 0 stars"])
   }
 
   expect readout(tab) == []
@@ -225,7 +225,7 @@ test "the keys step over the center, stop at the window's edge, and choose a cel
   tab.focus("Try it in the gate")
   tab.press("tab")
   expect tab.is_focused(chart_cell(1, 0))
-  for key in ["left", "down", "down", "enter"] { tab.press(key) }
+  press_each(tab, ["left", "down", "down", "enter"])
   expect readout(tab) == ["1 left, 2 down: unread in the emblem, 0 on your plate"]
   tab.press("space")
   expect readout(tab) == []
@@ -242,10 +242,7 @@ test "the keys step over the center, stop at the window's edge, and choose a cel
 }
 
 test "a finger chooses a cell on a phone" {
-  tab = open_blank_tab()
-  tab.add_touch_screen()
-  tab.resize(390, 700)
-  tab.visit("/")
+  tab = open_with_touch("/", size: (390, 700))
   tab.tap(chart_cell(1, 2))
   expect readout(tab) == ["1 right, 2 down: unread in the emblem, 1 on your plate"]
 }
@@ -256,7 +253,7 @@ test "two emblems that agree in all that's been read have the same chart, whatev
   // Jade reads only "2 right" in each, since the last hole is 5 or 6 rows from the others.
   for drawing in ["o.o . . . . . o", "o.o . . . . ......o"] {
     tab = open_tab("/?gate={seal.write(Plate.drawn(drawing))}")
-    for button in ["Expose", "A1", "A7", "Ruby", chart_cell(0, 6)] { tab.click(button) }
+    click_each(tab, ["Expose", "A1", "A7", "Ruby", chart_cell(0, 6)])
     expect having(tab, "1") == ["2 right"]
     charts.push(
       tab.texts(css(".chart-panel, .spacing b, .faint, .in-reach, .unread, .hinted, .matched"))

@@ -1,11 +1,12 @@
 import random
 import test_tabs { BrowserTab, css, open_tab }
+import ./player { click_each }
 
 with test_tabs
 
 test "a forged emblem is still there after a reload" {
   tab = open_tab("/")
-  for button in ["Forge your own", css("#forged-A1")] { tab.click(button) }
+  click_each(tab, ["Forge your own", css("#forged-A1")])
   link = tab.value("Link to your gate")
   tab.reload()
   tab.click("Forge your own")
@@ -14,7 +15,7 @@ test "a forged emblem is still there after a reload" {
 
 test "Start afresh can be undone" {
   tab = open_tab("/")
-  for button in ["Forge your own", css("#forged-A1")] { tab.click(button) }
+  click_each(tab, ["Forge your own", css("#forged-A1")])
   link = tab.value("Link to your gate")
   tab.click("Start afresh")
   tab.click(undo_button())
@@ -66,7 +67,7 @@ test "whatever is done in two tabs, the forge loses nothing but by an edit that 
       } else {
         expect tab.is_disabled(undo_button())
       }
-      6 => for button in ["Close", "A1", "Forge your own"] { tab.click(button) }
+      6 => click_each(tab, ["Close", "A1", "Forge your own"])
       else => {
         tab.reload()
         tab.click("Forge your own")
@@ -84,11 +85,9 @@ test "the forge and the gates leave each other's saves alone" {
   tab = open_tab("/")
   tab.click("Expose")
   progress = tab.stored(:local, "progress") else panic("nothing was saved")
-  for button in ["Forge your own", "Start afresh", css("#forged-A1"), "Close"] { tab.click(button) }
+  click_each(tab, ["Forge your own", "Start afresh", css("#forged-A1"), "Close"])
   expect tab.stored(:local, "progress") == progress
-  for button in ["How to play", "Start over…", "Forget it all", "Forge your own"] {
-    tab.click(button)
-  }
+  click_each(tab, ["How to play", "Start over…", "Forget it all", "Forge your own"])
 
   expect_forge_to_show(tab, ["A1"])
 }
@@ -97,9 +96,7 @@ test "the forge goes on when nothing can be saved, and says so" {
   tab = open_tab("/")
   tab.click("Forge your own")
   tab.set_storage_full(true)
-  for button in ["Start afresh", css("#forged-A1"), css("#forged-B2"), undo_button()] {
-    tab.click(button)
-  }
+  click_each(tab, ["Start afresh", css("#forged-A1"), css("#forged-B2"), undo_button()])
 
   expect_forge_to_show(tab, ["A1"])
   expect tab.screen().split_text("be saved on this device.").list().size == 2
@@ -108,7 +105,7 @@ test "the forge goes on when nothing can be saved, and says so" {
 test "an emblem that can't be read is kept when the next is saved" {
   tab = open_tab("/")
   tab.store(:unsent, "forge", "junk")
-  for button in ["Forge your own", "Start afresh", css("#forged-A1")] { tab.click(button) }
+  click_each(tab, ["Forge your own", "Start afresh", css("#forged-A1")])
   expect tab.stored(:unsent, "forge.unread") == "junk"
   expect tab.stored(:unsent, "forge") == `{"holes":[{"column":0,"row":0}]}`
 }

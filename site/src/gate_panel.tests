@@ -1,6 +1,6 @@
 import random
-import test_tabs { BrowserTab, css, open_blank_tab, open_tab, wait }
-import ./player { drag, emblem_wall, gate_face, middle_of }
+import test_tabs { BrowserTab, css, open_tab, wait }
+import ./player { drag, emblem_wall, gate_face, middle_of, open_with_touch }
 
 with test_tabs
 
@@ -34,9 +34,7 @@ test "each slider moves its own blade" {
 }
 
 test "an interrupted drag puts the shutter back" {
-  tab = open_blank_tab()
-  tab.add_touch_screen()
-  tab.visit("/")
+  tab = open_with_touch("/")
   tab.type("Left blade", "2")
   (x, y) = middle_of(tab, gate_face(), "C3")
   tab.finger_down(gate_face(), x, y)
@@ -69,25 +67,51 @@ fn close_in(tab: BrowserTab) {
   }
 }
 
+// Where a blade's thumb is when it's at a line, counted from 1: its slider, and a point in that. A
+// thumb is half a cell wide, and lies just inside its blade's edge.
+fn thumb_at(tab: BrowserTab, blade: Str, line: Int) -> (Text, F64, F64) {
+  cell = tab.bounding_box(gate_face()).width / 7.0
+  along = (F64(line) - if blade is "Left" | "Top" { 0.75 } else { 0.25 }) * cell
+  if blade is "Left" | "Right" {
+    (css(".blade-slider.across"), along, 11.0)
+  } else {
+    (css(".blade-slider.down"), 11.0, along)
+  }
+}
+
+type Pointer = mouse | finger
+
+// Slides a blade by its thumb, from wherever it is to that line.
+fn slide(tab: BrowserTab, pointer: Pointer, blade: Str, to: Int) {
+  from = tab.value("{blade} blade").to_int() else panic("a slider has a number")
+  (slider, from_x, from_y) = thumb_at(tab, blade, from)
+  (_, to_x, to_y) = thumb_at(tab, blade, to)
+  match pointer {
+    :mouse => {
+      tab.point_at(slider, from_x, from_y)
+      tab.pointer_down()
+      tab.point_at(slider, to_x, to_y)
+      tab.pointer_up()
+    }
+    :finger => {
+      tab.finger_down(slider, from_x, from_y)
+      tab.finger_move(slider, to_x, to_y)
+      tab.finger_up()
+    }
+  }
+}
+
 test "every blade goes the way that its arrow key points, and the way that it's dragged" {
   set_time_limit(2m)
   tab = open_tab("/")
-  for (blade, key, from, to, window) in [
-    ("Left", "left", 1.25, 0.25, "A2–F6"), ("Left", "right", 1.25, 2.25, "C2–F6"),
-    ("Right", "left", 5.75, 4.75, "B2–E6"), ("Right", "right", 5.75, 6.75, "B2–G6"),
-    ("Top", "up", 1.25, 0.25, "B1–F6"), ("Top", "down", 1.25, 2.25, "B3–F6"),
-    ("Bottom", "up", 5.75, 4.75, "B2–F5"), ("Bottom", "down", 5.75, 6.75, "B2–F7"),
+  for (blade, key, line, window) in [
+    ("Left", "left", 1, "A2–F6"), ("Left", "right", 3, "C2–F6"),
+    ("Right", "left", 5, "B2–E6"), ("Right", "right", 7, "B2–G6"),
+    ("Top", "up", 1, "B1–F6"), ("Top", "down", 3, "B3–F6"),
+    ("Bottom", "up", 5, "B2–F5"), ("Bottom", "down", 7, "B2–F7"),
   ] {
-    // A thumb is beside its blade's edge, so `from` and `to` are measured in cells of the ice.
     close_in(tab)
-    is_level = key is "left" | "right"
-    slider = css(if is_level { ".blade-slider.across" } else { ".blade-slider.down" })
-    cell = tab.bounding_box(gate_face()).width / 7.0
-    for i, along in [from * cell, to * cell] {
-      if is_level { tab.point_at(slider, along, 11.0) } else { tab.point_at(slider, 11.0, along) }
-      if i == 0 { tab.pointer_down() } else { tab.pointer_up() }
-    }
-
+    slide(tab, :mouse, blade, line)
     expect tab.is_visible("Uncovered: {window}")
 
     close_in(tab)
@@ -97,14 +121,8 @@ test "every blade goes the way that its arrow key points, and the way that it's 
 }
 
 test "a finger slides the bottom blade up, and doesn't scroll the page" {
-  tab = open_blank_tab()
-  tab.add_touch_screen()
-  tab.resize(390, 700)
-  tab.visit("/")
-  (slider, cell) = (css(".blade-slider.down"), tab.bounding_box(gate_face()).width / 7.0)
-  tab.finger_down(slider, 11.0, 6.75 * cell)
-  tab.finger_move(slider, 11.0, 3.75 * cell)
-  tab.finger_up()
+  tab = open_with_touch("/", size: (390, 700))
+  slide(tab, :finger, "Bottom", 4)
   expect tab.is_visible("Uncovered: A1–G4")
 }
 
@@ -126,60 +144,37 @@ test "the gate's rows and columns are named, each beside its own cells and clear
   }
 }
 
-fn open_with_touch(width: Int) -> BrowserTab {
-  tab = open_blank_tab()
-  tab.add_touch_screen()
-  tab.resize(width, 800)
-  tab.visit("/?gate=5")
-  tab
-}
-
-// Slides a blade by its thumb, with a finger, to a line that's counted from 1.
-fn slide(tab: BrowserTab, blade: Str, to: Int) {
-  from = tab.value("{blade} blade").to_int() else panic("a slider has a number")
-  cell = tab.bounding_box(gate_face()).width / 7.0
-  is_level = blade is "Left" | "Right"
-  slider = css(if is_level { ".blade-slider.across" } else { ".blade-slider.down" })
-  for i, line in [from, to] {
-    along = (F64(line) - if blade is "Left" | "Top" { 0.75 } else { 0.25 }) * cell
-    (x, y) = if is_level { (along, 11.0) } else { (11.0, along) }
-    if i == 0 { tab.finger_down(slider, x, y) } else { tab.finger_move(slider, x, y) }
-  }
-
-  tab.finger_up()
-}
-
 test "a finger slides each blade to the far end, and opens it again" {
   set_time_limit(2m)
-  tab = open_with_touch(each(390, 1024))
+  tab = open_with_touch("/?gate=5", size: (each(390, 1024), 800))
   for (blade, home, window) in [
     ("Left", 1, "G1–G7"), ("Top", 1, "A7–G7"), ("Right", 7, "A1–A7"), ("Bottom", 7, "A1–G1"),
   ] {
-    slide(tab, blade, 8 - home)
+    slide(tab, :finger, blade, 8 - home)
     expect tab.is_visible("Uncovered: {window}")
-    slide(tab, blade, home)
+    slide(tab, :finger, blade, home)
     expect tab.is_visible("Drag over the ice to close the shutter.")
   }
 }
 
 test "a finger closes the left or top blade of a window that's two lines wide" {
-  tab = open_with_touch(each(390, 1024))
+  tab = open_with_touch("/?gate=5", size: (each(390, 1024), 800))
   for (blade, window) in [("Left", "D3–D4"), ("Top", "C4–D4")] {
     drag(tab, gate_face(), ["C3", "D4"])
-    slide(tab, blade, 7)
+    slide(tab, :finger, blade, 7)
     expect tab.is_visible("Uncovered: {window}")
   }
 }
 
 test "a blade follows a finger to any line, short of the opposite blade, whatever has the focus" {
   set_time_limit(3m)
-  tab = open_with_touch(390)
+  tab = open_with_touch("/?gate=5", size: (390, 800))
   blades = ["Left", "Right", "Top", "Bottom"]
   var rng = random.new(1), lines = [1, 7, 1, 7]
   for _ in 0..40 {
     if rng.below(3) == 0 { tab.focus("{blades[rng.below(4)]} blade") }
     (blade, to) = (rng.below(4), rng.below(7) + 1)
-    slide(tab, blades[blade], to)
+    slide(tab, :finger, blades[blade], to)
     lines[blade] = if blade % 2 == 0 {
       min(to, lines[blade + 1])
     } else {

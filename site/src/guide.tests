@@ -1,6 +1,6 @@
 import test_tabs { css, open_tab, role }
 import ./beam { Beam }
-import ./player { Tally, chart_cell, gate_title, punched, tally }
+import ./player { Tally, chart_cell, click_each, gate_title, punched, tally }
 
 with test_tabs
 
@@ -30,7 +30,7 @@ test "the guide says how to aim a hint" {
 
 test "starting over asks first, and then forgets everything" {
   tab = open_tab("/")
-  for button in ["Expose", "A1", "How to play", "Start over…"] { tab.click(button) }
+  click_each(tab, ["Expose", "A1", "How to play", "Start over…"])
   tab.press("escape")
   expect tally(tab) == Tally { exposures: 1, hints: 0, par: 1 }
   tab.click("Start over…")
@@ -41,8 +41,8 @@ test "starting over asks first, and then forgets everything" {
 
 test "starting over forgets the other gates too, in every tab, and goes back to the first" {
   (tab, other) = (open_tab("/?gate=3"), open_tab("/?gate=2c15e81951e98155"))
-  for button in ["Expose", "A1"] { other.click(button) }
-  for button in ["Expose", "How to play", "Start over…", "Forget it all"] { tab.click(button) }
+  click_each(other, ["Expose", "A1"])
+  click_each(tab, ["Expose", "How to play", "Start over…", "Forget it all"])
   expect gate_title(tab) == "The Outer Gate"
   tab.back()
   expect gate_title(tab) == "The Archers’ Gate"
@@ -54,7 +54,7 @@ test "starting over forgets the other gates too, in every tab, and goes back to 
 test "starting over at the first gate opens the shutter" {
   tab = open_tab("/")
   tab.type("Top blade", "6")
-  for button in ["Expose", "How to play", "Start over…", "Forget it all"] { tab.click(button) }
+  click_each(tab, ["Expose", "How to play", "Start over…", "Forget it all"])
   expect tab.is_visible("Drag over the ice to close the shutter.")
 }
 
@@ -69,8 +69,8 @@ test "whatever was done, and wherever, starting over shows just what a first vis
   )
   tab.type("Left blade", "3")
   tab.click(chart_cell(1, 1))
-  for button in buttons.split_text(", ") { tab.click(button) }
+  click_each(tab, buttons.split_text(", ").list())
   if tab.is_enabled("Try it in the gate") { tab.click("Try it in the gate") }
-  for button in ["How to play", "Start over…", "Forget it all"] { tab.click(button) }
+  click_each(tab, ["How to play", "Start over…", "Forget it all"])
   expect tab.screen() == first_visit
 }

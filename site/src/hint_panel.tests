@@ -1,5 +1,5 @@
 import test_tabs { BrowserTab, css, open_tab }
-import ./player { chart_cell, drag, gate_face, listed_hints, punch, punched, tally }
+import ./player { chart_cell, click_each, drag, gate_face, listed_hints, punch, punched, tally }
 
 with test_tabs
 
@@ -34,7 +34,7 @@ test "a hint prefers a spacing that the no-shutter chart hasn't read" {
   tab.click("Ruby")
   is_shuttered = each(false, true)
   if is_shuttered { tab.type("Bottom blade", "6") }
-  for button in ["Expose", "Take a hint"] { tab.click(button) }
+  click_each(tab, ["Expose", "Take a hint"])
   [named] = listed_hints(tab) else panic("there isn't one hint")
   if is_shuttered {
     expect named == "6 right, 1 down"
@@ -74,7 +74,7 @@ test "either of a spacing's cells aims the hint, for free, and the hint survives
 
 test "a cell stays chosen once it's been named, but aims no more" {
   tab = open_tab("/?gate=5")
-  for button in [chart_cell(-2, 1), "Take a hint"] { tab.click(button) }
+  click_each(tab, [chart_cell(-2, 1), "Take a hint"])
   expect tab.attribute(chart_cell(-2, 1), "aria-pressed") == "true" and line(tab) == unaimed
   tab.click("Take a hint")
   expect listed_hints(tab) == ["2 left, 1 down", "6 right, 1 down"] and tally(tab).cost() == 2
@@ -82,9 +82,7 @@ test "a cell stays chosen once it's been named, but aims no more" {
 
 test "a cell above the center aims at its reverse, and a cleared choice aims nothing" {
   tab = open_tab("/?gate=5")
-  for button in [chart_cell(-1, -2), "Take a hint", chart_cell(3, 1), chart_cell(3, 1)] {
-    tab.click(button)
-  }
+  click_each(tab, [chart_cell(-1, -2), "Take a hint", chart_cell(3, 1), chart_cell(3, 1)])
 
   expect line(tab) == unaimed
   tab.click("Take a hint")
@@ -93,9 +91,9 @@ test "a cell above the center aims at its reverse, and a cleared choice aims not
 
 test "a cell that the no-shutter chart has read doesn't aim the hint, and an unread one does" {
   tab = open_tab("/?gate=5")
-  for button in ["Ruby", "Expose", chart_cell(4, 4)] { tab.click(button) }
+  click_each(tab, ["Ruby", "Expose", chart_cell(4, 4)])
   expect reading(tab, 4, 4) == "1" and line(tab) == unaimed
-  for button in ["Take a hint", chart_cell(1, 3), "Take a hint"] { tab.click(button) }
+  click_each(tab, ["Take a hint", chart_cell(1, 3), "Take a hint"])
   expect listed_hints(tab)[0] is "3 right, 2 down" | "2 left, 3 down"
   expect listed_hints(tab)[1..] == ["1 right, 3 down"] and tally(tab).cost() == 3
 }
@@ -103,7 +101,7 @@ test "a cell that the no-shutter chart has read doesn't aim the hint, and an unr
 test "a hint can be aimed at a spacing that the plate has, and leaves the plate alone" {
   tab = open_tab("/?gate=5")
   punch(tab, "A1 B3")
-  for button in [chart_cell(1, 2), "Take a hint"] { tab.click(button) }
+  click_each(tab, [chart_cell(1, 2), "Take a hint"])
   expect tab.texts(css(".hints li div > *")) == ["1 right, 2 down", "on your plate"]
   expect punched(tab) == ["A1", "B3"]
 }
@@ -111,7 +109,7 @@ test "a hint can be aimed at a spacing that the plate has, and leaves the plate 
 test "a hint that's aimed from a window is about the whole emblem" {
   tab = open_tab("/?gate=6")
   drag(tab, gate_face(), ["A1", "C3"])
-  for button in [chart_cell(0, 2), "Take a hint"] { tab.click(button) }
+  click_each(tab, [chart_cell(0, 2), "Take a hint"])
   expect listed_hints(tab) == ["2 down"] and reading(tab, 0, 2) == "unread"
   tab.click("Open the shutter")
   expect reading(tab, 0, 2) == "at least 1"
@@ -119,7 +117,7 @@ test "a hint that's aimed from a window is about the whole emblem" {
 
 test "a crowded exposure reads nothing, so a cell within its reach still aims the hint" {
   tab = open_tab("/?gate=9")
-  for button in ["Sapphire", "Expose", chart_cell(1, 0), "Take a hint"] { tab.click(button) }
+  click_each(tab, ["Sapphire", "Expose", chart_cell(1, 0), "Take a hint"])
   expect listed_hints(tab) == ["1 right"] and tally(tab).cost() == 2
 }
 
@@ -127,9 +125,7 @@ test "nothing is aimed at an open gate, which keeps its stars" {
   tab = open_tab("/")
   tab.click("Clear the plate")
   punch(tab, "A1 D1")
-  for button in ["Try it in the gate", "Stay and play with the light", chart_cell(3, 0)] {
-    tab.click(button)
-  }
+  click_each(tab, ["Try it in the gate", "Stay and play with the light", chart_cell(3, 0)])
 
   expect tab.is_disabled("Take a hint") and line(tab) == unaimed
   expect tab.is_visible("Gate 1, 3 stars")
@@ -137,7 +133,7 @@ test "nothing is aimed at an open gate, which keeps its stars" {
 
 test "nothing is aimed once every spacing has been named" {
   tab = open_tab("/")
-  for button in ["Take a hint", chart_cell(1, 0)] { tab.click(button) }
+  click_each(tab, ["Take a hint", chart_cell(1, 0)])
   expect tab.is_disabled("Take a hint")
   expect line(tab) == "Every spacing in the emblem has been named."
 }
@@ -165,7 +161,7 @@ test "a hint that's aimed at a spacing which the emblem lacks costs one, and nam
 test "a spacing that another tab has named aims nothing here" {
   (tab, other) = (open_tab("/?gate=5"), open_tab("/?gate=5"))
   tab.click(chart_cell(-2, 1))
-  for button in [chart_cell(-2, 1), "Take a hint"] { other.click(button) }
+  click_each(other, [chart_cell(-2, 1), "Take a hint"])
   expect line(tab) == unaimed
   tab.click("Take a hint")
   expect listed_hints(other) == ["2 left, 1 down", "6 right, 1 down"]

@@ -1,5 +1,7 @@
 import test_tabs { css, open_blank_tab, open_tab }
-import ./player { Tally, drag, gate_face, gate_title, listed_hints, punch, punched, tally }
+import ./player {
+  Tally, click_each, drag, gate_face, gate_title, listed_hints, punch, punched, tally,
+}
 
 with test_tabs
 
@@ -66,14 +68,12 @@ test "a damaged save shuts every gate, and its text is kept" {
 test "damage to one gate's round costs only that gate, and the player is told" {
   tab = open_tab("/?gate=2")
   punch(tab, "E2 C6")
-  for button in [
+  click_each(tab, [
     "Try it in the gate",
     "Stay and play with the light",
     "Gate 1, 0 stars",
     "Take a hint",
-  ] {
-    tab.click(button)
-  }
+  ])
 
   saved = tab.stored(:local, "progress") else panic("the hint wasn't saved")
   damaged = saved.replace(`"right":3`, `"right":2`)

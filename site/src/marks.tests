@@ -1,7 +1,8 @@
 import random
 import test_tabs { BrowserTab, css, open_tab, role }
 import ./player {
-  Tally, chart_cell, color_in, drag, emblem_wall, gate_face, plate, point_at_cell, punch, tally,
+  Tally, chart_cell, click_each, color_in, drag, emblem_wall, gate_face, plate, point_at_cell,
+  punch, tally,
 }
 
 with test_tabs
@@ -32,9 +33,7 @@ fn name(column: Int, row: Int) -> Text { "{"ABCDEFG"[column..column + 1]}{row + 
 
 test "a chosen spacing joins my pairs, and marks its bright stripes on each lit wall" {
   tab = open_tab("/?gate=1")
-  for button in ["Expose", "Clear the plate", "A1", "D1", "G1", chart_cell(3, 0)] {
-    tab.click(button)
-  }
+  click_each(tab, ["Expose", "Clear the plate", "A1", "D1", "G1", chart_cell(3, 0)])
 
   expect tab.texts(css(".readout")) == ["3 right: 1 in the emblem, 2 on your plate (stray)"]
   expect joined(tab) == ["A1 D1", "D1 G1"]
@@ -59,7 +58,7 @@ test "a chosen spacing joins my pairs, and marks its bright stripes on each lit 
 
 test "slanted lines run along the stripes, with the ruler put away too" {
   tab = open_tab("/?gate=2")
-  for button in ["Expose", role(:switch, "Ruler"), chart_cell(2, -4)] { tab.click(button) }
+  click_each(tab, ["Expose", role(:switch, "Ruler"), chart_cell(2, -4)])
 
   // The plate is blank, so its wall isn't lit.
   expect lines_on(tab, "trial-wall") == []
@@ -90,7 +89,7 @@ test "only lit pairs are joined, and a join follows a dragged hole" {
 test "a wall with no holes lit has no stripe lines" {
   tab = open_tab("/?gate=5")
   drag(tab, gate_face(), ["B1", "D3"])
-  for button in ["Expose", "B1", "D1", chart_cell(2, 0)] { tab.click(button) }
+  click_each(tab, ["Expose", "B1", "D1", chart_cell(2, 0)])
   expect tab.texts(css(".light-meter")) == ["0 holes lit", "2 holes lit"]
   expect lines_on(tab, "emblem-wall") == [] and lines_on(tab, "trial-wall").size == 5
   expect tab.texts(css(".readout")) == ["2 right: 0 in the emblem, 1 on your plate (stray)"]
@@ -99,7 +98,7 @@ test "a wall with no holes lit has no stripe lines" {
 test "a wall with one hole lit has its stripe lines" {
   tab = open_tab("/?gate=5")
   drag(tab, gate_face(), ["A1", "D3"])
-  for button in ["Expose", chart_cell(2, 0)] { tab.click(button) }
+  click_each(tab, ["Expose", chart_cell(2, 0)])
   expect tab.texts(css(".emblem-wall .light-meter")) == ["1 hole lit"]
   expect lines_on(tab, "emblem-wall").size == 5
 }

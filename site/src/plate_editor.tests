@@ -1,5 +1,7 @@
-import test_tabs { css, open_blank_tab, open_tab }
-import ./player { drag, gate_face, middle_of, plate, point_at_cell, punched }
+import test_tabs { css, open_tab }
+import ./player {
+  drag, gate_face, middle_of, open_with_touch, plate, point_at_cell, press_each, punched,
+}
 
 with test_tabs
 
@@ -20,9 +22,7 @@ test "a hole is dragged, and stops short of another one" {
 }
 
 test "a drag that's interrupted changes nothing, and nor does a second finger" {
-  tab = open_blank_tab()
-  tab.add_touch_screen()
-  tab.visit("/")
+  tab = open_with_touch("/")
   (from, to) = (middle_of(tab, plate(), "C3"), middle_of(tab, plate(), "F2"))
   tab.finger_down(plate(), from.0, from.1)
   tab.finger_move(plate(), to.0, to.1)
@@ -38,9 +38,9 @@ test "a drag that's interrupted changes nothing, and nor does a second finger" {
 test "the keyboard moves over the plate, stops at its edge and punches" {
   tab = open_tab("/")
   tab.focus("B1")
-  for key in ["left", "left", "down", "space"] { tab.press(key) }
+  press_each(tab, ["left", "left", "down", "space"])
   expect tab.is_focused("A2") and punched(tab) == ["A2", "C3", "D5"]
-  for key in ["right", "right", "up", "up"] { tab.press(key) }
+  press_each(tab, ["right", "right", "up", "up"])
   expect tab.is_focused("C1")
 }
 

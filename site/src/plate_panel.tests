@@ -1,16 +1,16 @@
 import test_tabs { css, open_tab, role }
-import ./player { drag, gate_face, punch, punched }
+import ./player { click_each, drag, gate_face, punch, punched }
 
 with test_tabs
 
 test "the tools shift, turn and clear the plate, and Undo takes each step back" {
   tab = open_tab("/")
   expect tab.is_disabled("Undo")
-  for tool in ["Shift left", "Shift left", "Shift up"] { tab.click(tool) }
+  click_each(tab, ["Shift left", "Shift left", "Shift up"])
   expect punched(tab) == ["A2", "B4"] and tab.is_disabled("Shift left")
   tab.click("Half turn")
   expect punched(tab) == ["F4", "G6"]
-  for tool in ["Shift down", "Clear the plate"] { tab.click(tool) }
+  click_each(tab, ["Shift down", "Clear the plate"])
   expect punched(tab) == [] and tab.is_disabled("Try it in the gate")
   tab.click("Undo")
   expect punched(tab) == ["F5", "G7"]

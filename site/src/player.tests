@@ -1,6 +1,23 @@
 // What the page tests share: the things that a player does, and ways to read the page back.
-import test_tabs { BrowserTab, TestColor, css }
+import test_tabs { BrowserTab, TestColor, css, open_blank_tab }
 import ./grid
+
+// `size` is the window's width and height.
+pub fn open_with_touch(address: Str, size: (Int, Int)? = none) -> BrowserTab {
+  tab = open_blank_tab()
+  tab.add_touch_screen()
+  if size is some((width, height)) { tab.resize(width, height) }
+  tab.visit(address)
+  tab
+}
+
+pub fn click_each(tab: BrowserTab, targets: [Str]) {
+  for target in targets { tab.click(target) }
+}
+
+pub fn press_each(tab: BrowserTab, keys: [Str]) {
+  for key in keys { tab.press(key) }
+}
 
 // The cells of the trial plate that are punched, in reading order.
 pub fn punched(tab: BrowserTab) -> List<Text> {
@@ -31,9 +48,7 @@ pub fn emblem_wall() -> Text { css(".emblem-wall canvas") }
 pub fn trial_wall() -> Text { css(".trial-wall canvas") }
 
 // Clicks each of the cells, which are given as in "A1 C4".
-pub fn punch(tab: BrowserTab, names: Str) {
-  for name in names.words() { tab.click(name) }
-}
+pub fn punch(tab: BrowserTab, names: Str) { click_each(tab, names.words().list()) }
 
 // The color at a point of a canvas, which is given as fractions of its width and height.
 pub fn color_in(tab: BrowserTab, canvas: Str, across: F64, down: F64) -> TestColor {

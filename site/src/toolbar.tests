@@ -1,5 +1,5 @@
 import test_tabs { css, open_tab, role }
-import ./player { gate_title, has_leaning_stripes, punch }
+import ./player { click_each, gate_title, has_leaning_stripes, punch }
 
 with test_tabs
 
@@ -50,7 +50,7 @@ test "a friend can open a forged emblem from its link" {
 
 test "the forge shows the light of the emblem that's being made" {
   tab = open_tab("/")
-  for button in ["Forge your own", "Start afresh", css("#forged-E2")] { tab.click(button) }
+  click_each(tab, ["Forge your own", "Start afresh", css("#forged-E2")])
   expect not has_leaning_stripes(tab, css(".forge canvas"))
   tab.click(css("#forged-C6"))
   expect has_leaning_stripes(tab, css(".forge canvas"))

@@ -2,13 +2,13 @@ import json
 import test_tabs { css, open_blank_tab, open_tab, role }
 import ./grid
 import ./plate { Plate }
-import ./player { Tally, color_in, emblem_wall, gate_title, punch, punched, tally }
+import ./player { Tally, click_each, color_in, emblem_wall, gate_title, punch, punched, tally }
 
 with test_tabs
 
 test "an opened gate shows its emblem and what it cost, and leads on to the next" {
   tab = open_tab("/?gate=3")
-  for button in ["Expose", "Ruby", "Expose", "Take a hint"] { tab.click(button) }
+  click_each(tab, ["Expose", "Ruby", "Expose", "Take a hint"])
   expect tab.count(css(".figure")) == 0
   punch(tab, "A1 E1 C4")
   tab.click("Try it in the gate")
