@@ -1,5 +1,5 @@
 import test_tabs { css, open_tab }
-import ./player { chart_cell, click_each, emblem_wall, plate }
+import ./player { chart_cell, click_each, emblem_wall, plate, punch }
 
 with test_tabs
 
@@ -40,6 +40,22 @@ test "a phone's chart has cells that a finger can hit" {
   tab.resize(390, 700)
   cell = tab.bounding_box(chart_cell(6, 0))
   expect min(cell.width, cell.height) >= 26.0 and cell.x + cell.width <= 390.0
+}
+
+test "until something is paid for, the page is the same for any emblem of that many holes" {
+  var screens = List<List<Text>>()
+  for word in ["2c15e81951e98155", "7c1e5fb6a93ad015"] {
+    tab = open_tab("/?gate={word}")
+
+    // The first of these emblems is A1 and G1, so this plate has its spacing and both its holes.
+    punch(tab, "A1 G1 C5")
+    tab.type("Bottom blade", "1")
+    tab.click("Try it in the gate")
+    expect tab.is_visible("3 of 2 holes")
+    screens.push(tab.screen().replace(word, "").lines().map(line => Text(line)))
+  }
+
+  expect screens[0] == screens[1]
 }
 
 test "random play breaks nothing" {

@@ -31,6 +31,12 @@ test "the page opens at the first gate that's still shut" {
   expect gate_title(tab) == "The Leaning Gate"
 }
 
+test "a broken link says so" {
+  tab = open_tab("/?gate=9e3779b9")
+  expect tab.is_visible("That link leads to no gate. It may have been cut short.")
+  expect gate_title(tab) == "The Outer Gate"
+}
+
 test "two tabs at one gate share its exposures, and Undo leaves the other's work alone" {
   (first, second) = (open_tab("/?gate=3"), open_tab("/?gate=3"))
   first.click("A1")

@@ -61,22 +61,6 @@ test "slanted stripes lean the right way on the wall, in the album and in moonli
   expect has_leaning_stripes(tab, css(".victory canvas"))
 }
 
-test "until something is paid for, the page is the same for any emblem of that many holes" {
-  var screens = List<List<Text>>()
-  for word in ["2c15e81951e98155", "7c1e5fb6a93ad015"] {
-    tab = open_tab("/?gate={word}")
-
-    // The first of these emblems is A1 and G1, so this plate has its spacing and both its holes.
-    punch(tab, "A1 G1 C5")
-    tab.type("Bottom blade", "1")
-    tab.click("Try it in the gate")
-    expect tab.is_visible("3 of 2 holes")
-    screens.push(tab.screen().replace(word, "").lines().map(line => Text(line)))
-  }
-
-  expect screens[0] == screens[1]
-}
-
 test "the gauge follows the plate" {
   tab = open_tab("/")
   tab.click("Expose")
