@@ -241,6 +241,17 @@ test "the keys step over the center, stop at the window's edge, and choose a cel
   }
 }
 
+test "Home and End go to the ends of the row, or with Ctrl to the corners, and choose nothing" {
+  tab = open_tab("/?gate=5")
+  tab.focus(chart_cell(1, 0))
+  for (key, right, down) in [
+    ("home", -6, 0), ("end", 6, 0), ("ctrl+home", -6, -6), ("ctrl+end", 6, 6),
+  ] {
+    tab.press(key)
+    expect tab.is_focused(chart_cell(right, down)) and readout(tab) == []
+  }
+}
+
 test "a finger chooses a cell on a phone" {
   tab = open_with_touch("/", size: (390, 700))
   tab.tap(chart_cell(1, 2))

@@ -1,6 +1,6 @@
 import random
 import test_tabs { BrowserTab, css, open_tab, role }
-import ./player { click_each, has_leaning_stripes, punch }
+import ./player { click_each, has_leaning_stripes, point_at_cell, punch, sample }
 
 with test_tabs
 
@@ -32,6 +32,22 @@ test "the forge shows the light of the emblem that's being made" {
   expect not has_leaning_stripes(tab, css(".forge canvas"))
   tab.click(css("#forged-C6"))
   expect has_leaning_stripes(tab, css(".forge canvas"))
+}
+
+test "the moonlight follows a held hole, but the link waits for it, and one Undo restores both" {
+  tab = open_tab("/")
+  tab.click("Forge your own")
+  (anvil, moonlight) = (css("#forged"), css(".forge canvas"))
+  (link, picture) = (tab.value("Link to your gate"), sample(tab, moonlight))
+  point_at_cell(tab, anvil, "C2")
+  tab.pointer_down()
+  point_at_cell(tab, anvil, "A1")
+  expect sample(tab, moonlight) != picture and tab.value("Link to your gate") == link
+  tab.pointer_up()
+  expect tab.value("Link to your gate") != link
+  tab.click(undo_button())
+  expect sample(tab, moonlight) == picture and tab.value("Link to your gate") == link
+  expect tab.is_disabled(undo_button())
 }
 
 test "a forged emblem is still there after a reload" {

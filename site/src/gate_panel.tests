@@ -1,6 +1,6 @@
 import random
 import test_tabs { BrowserTab, css, open_tab, wait }
-import ./player { drag, emblem_wall, gate_face, middle_of, open_with_touch }
+import ./player { chart_of, drag, emblem_wall, gate_face, middle_of, open_with_touch }
 
 with test_tabs
 
@@ -13,6 +13,18 @@ test "a drag over the ice frames the shutter, which covers both plates" {
   expect tab.texts(css(".light-meter")) == ["1 hole lit", "1 hole lit"]
   tab.click("Open the shutter")
   expect tab.texts(css(".light-meter")) == ["2 holes lit"]
+}
+
+test "a click on the ice uncovers one cell, and the gate, the chart and the print all name it" {
+  tab = open_tab("/?gate=5")
+  drag(tab, gate_face(), ["D4"])
+  tab.click("Expose")
+  expect tab.is_visible("Uncovered: D4")
+  expect tab.texts(css(".chart-panel h3 small")) == ["D4"] and chart_of(tab) == []
+  expect tab.texts(css(".print .facts > *")) == ["1. Jade", "D4", "0% alike"]
+  expect tab.texts(css(".comparison p")) == ["0% alike. Only one wall is lit."]
+  tab.click("Open the shutter")
+  expect tab.texts(css(".chart-panel h3 small")) == ["No shutter"]
 }
 
 test "each slider moves its own blade" {

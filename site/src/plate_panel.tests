@@ -1,5 +1,5 @@
 import test_tabs { css, open_tab, role }
-import ./player { click_each, drag, gate_face, punch, punched }
+import ./player { Tally, click_each, drag, gate_face, punch, punched, tally }
 
 with test_tabs
 
@@ -16,6 +16,13 @@ test "the tools shift, turn and clear the plate, and Undo takes each step back" 
   expect punched(tab) == ["F5", "G7"]
   tab.click("Undo")
   expect punched(tab) == ["F4", "G6"]
+}
+
+test "a shift stops at the plate's edge, and costs nothing" {
+  tab = open_tab("/")
+  click_each(tab, ["Shift right", "Shift right", "Shift right"])
+  expect punched(tab) == ["F3", "G5"] and tab.is_disabled("Shift right")
+  expect tally(tab) == Tally { exposures: 0, hints: 0, par: 1 }
 }
 
 test "a wrong plate is refused with a reason, which goes when the plate changes" {

@@ -35,6 +35,17 @@ test "an opened gate shows its emblem and what it cost, and leads on to the next
   expect gate_title(tab) == "The Windward Gate" and tab.count(role(:dialog)) == 0
 }
 
+test "a gate that's opened with hints alone counts them, and its chart is then all read" {
+  tab = open_tab("/?gate=3")
+  click_each(tab, ["Take a hint", "Take a hint"])
+  punch(tab, "D2 B5 F5")
+  tab.click("Try it in the gate")
+  expect tab.texts(css(".victory p")) == ["It took 0 exposures and 2 hints. Par is 1."]
+  expect tab.attribute(css(".victory .stars"), "aria-label") == "2 of 3 stars"
+  tab.click("Stay and play with the light")
+  expect tab.texts(css(".advice")) == ["The gate is open, so every cell is read."]
+}
+
 test "once a gate is open its light is free, and its score stays as it was" {
   tab = open_tab("/")
   tab.click("Expose")

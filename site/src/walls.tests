@@ -1,5 +1,8 @@
-import test_tabs { css, open_tab, role, wait }
-import ./player { color_in, emblem_wall, has_leaning_stripes, punch, sample, trial_wall }
+import test_tabs { BrowserTab, css, open_tab, role, wait }
+import ./player {
+  click_each, color_in, drag, emblem_wall, gate_face, has_leaning_stripes, punch, sample,
+  trial_wall,
+}
 
 with test_tabs
 
@@ -86,4 +89,30 @@ test "the ruler's arms are one order long, and it can be put away" {
   expect tab.count(css(".ruler")) == 2
   tab.click(role(:switch, "Ruler"))
   expect tab.count(css(".ruler")) == 0
+}
+
+test "with no holes lit, the emblem's wall keeps its ruler, and mine says why it's dark" {
+  tab = open_tab("/?gate=5")
+  expect tab.has_text(css(".trial-wall"), "Your plate is blank.")
+  tab.click("G7")
+  drag(tab, gate_face(), ["B1", "D3"])
+  tab.click("Expose")
+  expect tab.texts(css(".light-meter")) == ["0 holes lit", "0 holes lit"]
+  expect rulers(tab) == (1, 0) and tab.count(css(".emblem-wall .unlit")) == 0
+  expect tab.has_text(css(".trial-wall .unlit"), "No light gets through.")
+  expect tab.texts(css(".trial-wall .unlit small")) == ["The shutter covers all of your holes."]
+  expect tab.texts(css(".comparison p")) == ["100% alike. The two lights are exactly the same."]
+}
+
+test "the ruler stays put away at another gate, until a reload" {
+  tab = open_tab("/")
+  click_each(tab, [role(:switch, "Ruler"), "Gate 2, 0 stars", "Expose"])
+  expect rulers(tab) == (0, 0)
+  tab.reload()
+  expect rulers(tab) == (1, 0)
+}
+
+// How many rulers are on the emblem's wall, and on mine.
+fn rulers(tab: BrowserTab) -> (Int, Int) {
+  (tab.count(css(".emblem-wall .ruler")), tab.count(css(".trial-wall .ruler")))
 }
