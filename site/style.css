@@ -18,7 +18,6 @@ body { background: var(--night); }
   --popover: #0c1528;
   --muted-foreground: var(--frost);
   --border: #24345a;
-  min-height: max(100dvh, var(--pressed-height));
 }
 
 h1, h2, h3, p { margin: 0; }
@@ -59,14 +58,8 @@ dialog::backdrop { background: #02040bcc; backdrop-filter: blur(3px); }
 }
 
 .panel h3 small { color: var(--frost); font: 0.78rem var(--font-sans); }
-.panel h3 .steady { justify-items: end; }
+.panel h3 .hole-count { justify-items: end; }
 .panel > button { min-height: 42px; font-weight: 600; }
-
-/* Text above a plate changes during a press, and would move the plate if it wrapped differently. So
-   its longest wordings lie unseen behind it, and keep its room at any text size. */
-.steady { display: grid; align-items: start; font-variant-numeric: tabular-nums; }
-.steady > * { grid-area: 1 / 1; }
-.steady > [data-room]::before { content: attr(data-room); visibility: hidden; }
 
 .gate-panel { grid-area: gate; margin: 0 20px 0 24px; }
 .emblem-wall { grid-area: emblem; }
@@ -110,7 +103,7 @@ dialog::backdrop { background: #02040bcc; backdrop-filter: blur(3px); }
   .bench { grid-template: "gate gate" "emblem trial" "compare compare" "plate plate" "chart chart" / 1fr 1fr; gap: 12px 8px; }
   .gate-panel { width: 232px; margin-bottom: 6px; }
   .wall h3 { flex-direction: column; font-size: 1rem; }
-  .wall h3 .steady { justify-items: start; }
+  .wall h3 .hole-count { justify-items: start; }
   .wall { justify-content: space-between; }
 }
 

@@ -25,13 +25,6 @@ pub fn Likeness.percent(self) -> Int {
 
 pub fn Likeness.score(self) -> Text { "{@percent()}% alike." }
 
-// Whatever the gauge says is, word for word, no longer than what it would say of one of these.
-pub const wordiest: List<Likeness> = [
-  Likeness { shared: 0, missing: 0, stray: 0, is_exact: true },
-  Likeness { shared: 0, missing: 0, stray: 8888, is_exact: false },
-  Likeness { shared: 8888, missing: 0, stray: 8888, is_exact: false },
-]
-
 pub fn Likeness.describe(self) -> Text {
   if @is_exact { return "The two lights are exactly the same." }
   wanted = @shared + @missing

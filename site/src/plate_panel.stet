@@ -8,6 +8,7 @@ import ./lantern
 import ./marks { Joins }
 import ./plate_editor { PlateEditor }
 import ./round { Round }
+import ./steady { SteadyCount }
 import ./verdict { Verdict }
 
 pub view PlatePanel() {
@@ -18,10 +19,10 @@ pub view PlatePanel() {
   <section class="panel plate-panel" aria-label="Your plate">
     <h3>
       "Your plate"
-      <small class="steady">
-        <span data-room="88 of {game.current.hole_count()} holes"></span>
-        <span>"{@punched} of {game.current.hole_count()} holes"</span>
-      </small>
+      <SteadyCount
+        holes={@punched}
+        words={holes => "{holes} of {game.current.hole_count()} holes"}
+      />
     </h3>
     <Tools/>
     <div class="mount">

@@ -23,14 +23,13 @@
 .unlit small { color: var(--frost); font: min(0.82rem, 9cqw)/1.4 var(--font-sans); }
 
 .comparison { display: grid; grid-template-columns: 1fr auto; align-content: start; align-items: start; gap: 8px 16px; font-size: 0.86rem; }
-.comparison p { color: var(--frost); }
-.comparison [data-room] { font-weight: bold; }
-.comparison strong { color: #fff; }
+.comparison :global(p) { color: var(--frost); }
+.comparison :global(strong) { color: #fff; }
 .comparison label { font-size: inherit; }
 .gauge { grid-column: 1 / -1; height: 6px; border-radius: 3px; background: #16223d; }
 .gauge div { height: 100%; border-radius: inherit; background: var(--beam); box-shadow: 0 0 10px var(--beam); transition: width 200ms; }
 .exact { --beam: var(--brass); }
-.exact strong { color: var(--brass); }
+.exact :global(strong) { color: var(--brass); }
 
 /* The light fans out from each plate to its wall, across the gap between them. */
 @media (width > 1000px) {
@@ -60,7 +59,7 @@
 @media (width <= 560px) {
   .unlit { padding: 8%; font-size: min(1rem, 12cqw); }
   .unlit small { font-size: min(0.74rem, 9cqw); }
-  .comparison .steady { font-size: 0.8rem; }
+  .comparison :global(.likeness) { font-size: 0.8rem; }
 }
 
 @media (forced-colors: active) {

@@ -2,10 +2,11 @@
 import ./game
 import ./lantern
 import ./light { Light }
-import ./likeness { Likeness, wordiest }
+import ./likeness { Likeness }
 import ./marks { StripeLines }
 import ./picture { Picture }
 import ./ruler { Ruler }
+import ./steady { SteadyCount, SteadyLikeness }
 
 const picture_size = 420
 const unexposed_advice = "Your own light is free to look at. The emblem’s costs one exposure."
@@ -66,29 +67,16 @@ pub view Comparison() {
 
   <div class="comparison" class.exact={@likeness?.is_exact else false}>
     <div class="gauge"><div style.width="{@likeness?.percent() else 0}%"></div></div>
-    <div class="steady">
-      <span data-room={unexposed_advice}></span>
-      for wordy in wordiest key wordy {
-        <span data-room="{wordy.score()} {wordy.describe()}"></span>
-      }
-      <p role="status">
-        if @likeness is some(likeness) {
-          <strong>{likeness.score()}</strong> " {likeness.describe()}"
-        } else {
-          {unexposed_advice}
-        }
-      </p>
-    </div>
+    <SteadyLikeness likeness={@likeness} otherwise={unexposed_advice}/>
     <label><input type="checkbox" role="switch" checked={edit @shows_ruler}/>"Ruler"</label>
   </div>
 }
 
 // Each hole lets the same amount of light through, so the total gives their number.
 view LightMeter(light: Light?) {
-  <small class="steady">
-    <span data-room="88 holes lit"></span>
-    if light is some(seen) {
-      <span class="light-meter">"{seen.holes.with_noun("hole", "holes")} lit"</span>
-    }
-  </small>
+  <SteadyCount
+    class="light-meter"
+    holes={light?.holes}
+    words={holes => "{holes.with_noun("hole", "holes")} lit"}
+  />
 }
