@@ -1,6 +1,6 @@
 .forge { --beam: #8fd3ff; width: min(720px, 94vw); max-width: none; }
 .anvil { display: grid; grid-template-columns: 1fr 1fr; align-items: center; gap: 24px; margin: 20px 4px; }
-.anvil canvas { border-radius: 6px; }
+.anvil :global(.picture) { border-radius: 6px; }
 
 .invitation { display: flex; align-items: center; gap: 8px; min-height: 40px; }
 .invitation input { flex: 1; min-width: 0; }

@@ -6,15 +6,11 @@ import storage
 import extra/undo { History }
 import widgets/dialog
 import widgets/toasts
-import ./easel { keep_painted }
-import ./film
 import ./journey
-import ./light { Light }
-import ./picture
+import ./picture { Moonlight }
 import ./plate { Plate }
 import ./plate_editor { PlateEditor }
 import ./seal
-import ./shutter { Shutter }
 
 const picture_size = 340
 
@@ -68,17 +64,6 @@ fn undo_edit() {
 
 pub view Forge(on.close) {
   var dragged: Plate? = none
-  var canvas: HTMLCanvasElement? = none
-  live light = Light.through(@dragged else @emblem, Shutter {})
-
-  task paint {
-    restart on @canvas, @light
-
-    await keep_painted(
-      @canvas else return,
-      pen => picture.show(pen, film.develop_moonlight(@light, picture_size)),
-    )
-  }
 
   <dialog.Dialog class="forge" aria-label="Forge an emblem" on.close={on.close()}>
     <h2>"Forge an emblem"</h2>
@@ -93,14 +78,11 @@ pub view Forge(on.close) {
         on.preview={@dragged = value}
         on.change={set_emblem(value)}
       />
-      <canvas
-        class="picture"
-        width={picture_size}
-        height={picture_size}
-        role="img"
-        aria-label="Your emblem in moonlight"
-        on.mount={@canvas = element}
-      ></canvas>
+      <Moonlight
+        plate={@dragged else @emblem}
+        size={picture_size}
+        label="Your emblem in moonlight"
+      />
     </div>
     if @emblem.holes.size >= seal.fewest_holes {
       <Invitation key={@emblem} word={seal.write(@emblem)}/>

@@ -1,31 +1,42 @@
-// A canvas that shows a light on the wall.
+// The canvases that show a light. `size` is a canvas's own width and height, and the style sheet
+// says how large it's shown.
 import browser
 import ./beam { Beam }
-import ./easel { keep_painted }
+import ./easel { Canvas }
 import ./film
 import ./light { Light }
+import ./plate { Plate }
+import ./shutter { Shutter }
 
-// `size` is the canvas's own width and height. The style sheet says how large it's shown.
+// A light as one of the lantern's beams casts it.
 pub view Picture(light: Light, beam: Beam, size: Size, label: Str) {
-  var canvas: HTMLCanvasElement? = none
+  <Photograph scene={:beam(light, beam)} size={size} label={label}/>
+}
 
-  task paint {
-    restart on @canvas, light, beam
+// A whole plate's light in every color at once.
+pub view Moonlight(plate: Plate, size: Size, label: Str) {
+  <Photograph scene={:moon(Light.through(plate, Shutter {}))} size={size} label={label}/>
+}
 
-    await keep_painted(@canvas else return, pen => show(pen, film.develop(light, beam, size)))
-  }
+type Scene = beam(Light, Beam) | moon(Light)
 
-  <canvas
+view Photograph(scene: Scene, size: Size, label: Str) {
+  <Canvas
     class="picture"
     width={size}
     height={size}
     role="img"
     aria-label={label}
-    on.mount={@canvas = element}
-  ></canvas>
+    subject={scene}
+    paint={(pen, shown) => paint(pen, shown, size)}
+  />
 }
 
-// Fills the canvas with these pixels.
-pub fn show(pen: CanvasRenderingContext2D, pixels: [u8]) {
-  pen.put_image_data(ImageData(Uint8ClampedArray(pixels), pen.canvas.width), 0, 0)
+fn paint(pen: CanvasRenderingContext2D, scene: Scene, size: Size) {
+  pixels = match scene {
+    :beam(light, beam) => film.develop(light, beam, size)
+    :moon(light) => film.develop_moonlight(light, size)
+  }
+
+  pen.put_image_data(ImageData(Uint8ClampedArray(pixels), size), 0, 0)
 }

@@ -28,7 +28,7 @@ h1 em { color: #aee0ff; white-space: nowrap; }
   container-type: inline-size;
 }
 
-.citadel canvas { position: absolute; width: 100%; height: 100%; }
+.towers { position: absolute; width: 100%; height: 100%; }
 
 a {
   position: relative;

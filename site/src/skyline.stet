@@ -1,7 +1,7 @@
 // The top of the page: the title, and the citadel, whose towers lead to their gates.
 import browser
 import ./brief { Stars }
-import ./easel { keep_painted }
+import ./easel { Canvas, keep_painted }
 import ./gate { citadel }
 import ./journey
 import ./sky
@@ -29,20 +29,17 @@ pub view Skyline() {
 }
 
 view Citadel() {
-  var canvas: HTMLCanvasElement? = none
   live stars = citadel.map(tower => gate.stars(journey.round_at(tower)))
 
-  task paint {
-    restart on @canvas, @stars
-
-    await keep_painted(
-      @canvas else return,
-      pen => towers.paint(pen, @stars.map(count => count > 0)),
-    )
-  }
-
   <nav class="citadel" aria-label="Gates">
-    <canvas width="1260" height="360" aria-hidden="true" on.mount={@canvas = element}></canvas>
+    <Canvas
+      class="towers"
+      width="1260"
+      height="360"
+      aria-hidden="true"
+      subject={@stars.map(count => count > 0)}
+      paint={(pen, are_open) => towers.paint(pen, are_open)}
+    />
     for i, tower in citadel {
       <a
         href="?gate={tower.id}"

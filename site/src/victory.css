@@ -11,7 +11,7 @@
 }
 
 .doorway { position: relative; margin: 0; overflow: hidden; }
-.doorway canvas { mask: radial-gradient(closest-side, #000 82%, transparent); animation: bloom 2.4s ease-out; }
+.doorway :global(.picture) { mask: radial-gradient(closest-side, #000 82%, transparent); animation: bloom 2.4s ease-out; }
 
 /* The two leaves of the gate, which slide apart. */
 .doorway::before, .doorway::after {

@@ -1,32 +1,20 @@
 // What's shown when a gate opens.
-import browser
 import widgets/dialog
 import ./brief { Stars }
-import ./easel { keep_painted }
 import ./figure { Figure }
-import ./film
 import ./game
 import ./gate { citadel }
 import ./journey
-import ./light { Light }
-import ./picture
+import ./picture { Moonlight }
 import ./plate { Plate }
 import ./round { Round }
-import ./shutter { Shutter }
 
 const picture_size = 520
 
 pub view Victory(round: Round, emblem: Plate) {
   <dialog.Dialog class="victory" aria-label="The gate opens" on.close={game.stop_celebrating()}>
     <div class="doorway">
-      <canvas
-        class="picture"
-        width={picture_size}
-        height={picture_size}
-        role="img"
-        aria-label="The emblem's pattern in moonlight"
-        on.mount={await keep_painted(element, pen => paint_moonlight(pen, emblem))}
-      ></canvas>
+      <Moonlight plate={emblem} size={picture_size} label="The emblem's pattern in moonlight"/>
     </div>
     <div class="story">
       <small>"{journey.here.title} opens"</small>
@@ -43,10 +31,6 @@ pub view Victory(round: Round, emblem: Plate) {
       </button>
     </div>
   </dialog.Dialog>
-}
-
-fn paint_moonlight(pen: CanvasRenderingContext2D, emblem: Plate) {
-  picture.show(pen, film.develop_moonlight(Light.through(emblem, Shutter {}), picture_size))
 }
 
 fn describe_cost(round: Round) -> Text {
