@@ -3,13 +3,10 @@ import ./chart
 import ./game
 import ./grid { side }
 import ./lantern
-import ./light { Light }
 import ./wave
 
 // A line along the middle of each bright stripe. They're all long enough to cross the wall.
-pub view StripeLines(light: Light) {
-  if light.holes == 0 { return }
-
+pub view StripeLines() {
   spacing = game.chosen else return
   (run, rise) = (-2.0 * F64(spacing.down), 2.0 * F64(spacing.right))
 
