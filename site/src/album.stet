@@ -34,9 +34,7 @@ view Print(number: Int, exposure: Exposure, light: Light) {
     <Picture light={light} beam={exposure.beam} size={144} label="Exposure {number}"/>
     <span class="facts">
       <strong>"{number}. {exposure.beam.label}"</strong>
-      <span>
-        if exposure.shutter.is_open() { "No shutter" } else { {exposure.shutter.name()} }
-      </span>
+      <span>{exposure.shutter.name()}</span>
       <span class="score" class.exact={@likeness.is_exact}>"{@likeness.percent()}% alike"</span>
     </span>
   </button>

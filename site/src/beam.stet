@@ -9,7 +9,7 @@ pub table Beam | label: Str | nanometers: F64 | css_color: Literal {
   sapphire     | "Sapphire" | 440.0           | "#6f9bff"
 }
 
-// The least and the greatest reach that a color reads.
+// The innermost and the outermost ring of the chart that a color reads.
 pub table band_of(beam: Beam) -> (Int, Int) {
   :ruby     => (4, 6)
   :amber    => (3, 5)
@@ -19,14 +19,14 @@ pub table band_of(beam: Beam) -> (Int, Int) {
 
 // Whether an exposure in this color can read that spacing's cell of the chart.
 pub fn Beam.reaches(self, spacing: Spacing) -> Bool {
-  spec reach = max(spacing.right.abs(), spacing.down)
+  spec ring = max(spacing.right.abs(), spacing.down)
   claim result == match self {
-    :sapphire => 1 <= reach <= 3
-    :jade => 2 <= reach <= 4
-    :amber => 3 <= reach <= 5
-    :ruby => 4 <= reach <= 6
+    :sapphire => 1 <= ring <= 3
+    :jade => 2 <= ring <= 4
+    :amber => 3 <= ring <= 5
+    :ruby => 4 <= ring <= 6
   }
 
-  (least, greatest) = band_of(self)
-  least <= spacing.reach() <= greatest
+  (innermost, outermost) = band_of(self)
+  innermost <= spacing.ring() <= outermost
 }

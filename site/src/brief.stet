@@ -1,4 +1,5 @@
 // The heading above the bench: which gate this is, what it teaches, and the score so far.
+import ./game
 import ./gate
 import ./journey
 
@@ -6,9 +7,9 @@ pub view Brief() {
   <header class="brief">
     <div>
       <h2>{journey.here.title}</h2>
-      if journey.current.is_open {
+      if game.current.is_open {
         <p>
-          <Stars count={gate.stars(journey.current)}/>
+          <Stars count={gate.stars(game.current)}/>
           " This gate is open, so every beam and shutter is free to try. "
           if journey.next_gate is some(next) { <a href="?gate={next.id}">"On to {next.title}"</a> }
         </p>
@@ -17,9 +18,9 @@ pub view Brief() {
       }
     </div>
     <dl>
-      <div><dt>"Exposures"</dt><dd>"{journey.current.exposures.size}"</dd></div>
-      <div><dt>"Hints"</dt><dd>"{journey.current.hints.size}"</dd></div>
-      <div><dt>"Par"</dt><dd>"{gate.par(journey.current.hole_count())}"</dd></div>
+      <div><dt>"Exposures"</dt><dd>"{game.current.exposures.size}"</dd></div>
+      <div><dt>"Hints"</dt><dd>"{game.current.hints.size}"</dd></div>
+      <div><dt>"Par"</dt><dd>"{gate.par(game.current.hole_count())}"</dd></div>
     </dl>
   </header>
 }

@@ -32,7 +32,7 @@ pub fn entry(round: Round, trial: Plate, shutter: Shutter, spacing: Spacing) -> 
     }
   }
 
-  if spacing.reach() == 0 or not shutter.fits(spacing) { return none }
+  if spacing.ring() == 0 or not shutter.fits(spacing) { return none }
   if shutter.is_open() and round.hints.has(spacing) {
     proof light.a_pair_is_counted(round.hidden_emblem().holes, spacing)
   }

@@ -8,7 +8,7 @@ fn read_count(round: Round, shutter: Shutter) -> Int {
 }
 
 test "each color reads three rings of the chart, and they add up only behind one shutter" {
-  // The ring at reach n has 4n spacings.
+  // Ring n has 4n spacings.
   (beam, cells) = each((Beam.sapphire, 24), (Beam.jade, 36), (Beam.amber, 48), (Beam.ruby, 60))
   var round = Round(Plate.drawn("o..o .o.."))
   round.play(:expose(Exposure { beam, shutter: Shutter {} }))
@@ -78,9 +78,9 @@ test "after any plays, each cell says what a plain count and the list of exposur
     expect round.is_crowded(shutter) == is_crowded
     for step in spacings {
       found = entry(round, trial, shutter, step) else continue
-      reach = max(step.right.abs(), step.down)
+      ring = max(step.right.abs(), step.down)
       readers =
-        [Beam.sapphire, Beam.jade, Beam.amber, Beam.ruby][max(reach - 3, 0)..min(reach, 4)].list()
+        [Beam.sapphire, Beam.jade, Beam.amber, Beam.ruby][max(ring - 3, 0)..min(ring, 4)].list()
       expected: Reading = if not is_crowded and beams.any(beam => readers.has(beam)) {
         :read(pairs_in(lit(emblem, shutter), step))
       } else if shutter == Shutter {} and round.hints.has(step) {

@@ -55,12 +55,7 @@ pub view ChartPanel() {
   }
 
   <section class="panel chart-panel" aria-label="Spacing chart">
-    <h3>
-      "Spacings"
-      <small>
-        if lantern.shutter.is_open() { "No shutter" } else { {lantern.shutter.name()} }
-      </small>
-    </h3>
+    <h3>"Spacings" <small>{lantern.shutter.name()}</small></h3>
     <div class="board">
       <Axes/>
       <div class="cells" role="group" aria-label="Spacings" on.keydown={step_cursor(event)}>
@@ -139,7 +134,7 @@ view Advice() {
       "The gate is open, so every cell is read."
     } else if @is_crowded {
       "It’s too crowded to read, so close the shutter further."
-    } else if @corner.spacing().reach() < @band.0 {
+    } else if @corner.spacing().ring() < @band.0 {
       "This window is too small for {lantern.beam.label} to read any cell."
     } else {
       "{lantern.beam.label} reads {@band.0} to {@band.1} cells out from the center"

@@ -10,7 +10,8 @@ import ./shutter { Shutter }
 import ./spacing { Spacing }
 import ./verdict { Exposure, Verdict }
 
-pub live current = journey.current
+// The round at the gate where the player is.
+pub live current = journey.round_at(journey.here)
 
 // The plate as it looks while a hole is being dragged. Nothing is kept until that's let go.
 var dragged: Plate? = none

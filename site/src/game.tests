@@ -63,9 +63,9 @@ fn Work.agrees_in(self, shot: Shot) -> Bool {
 
 // Whether the chart of that opening has read this step. These emblems are too small to be crowded.
 fn Work.has_read(self, opening: Opening, down: Int, right: Int) -> Bool {
-  reach = max(down, right.abs())
+  ring = max(down, right.abs())
   @is_open or @shots.any(shot => {
-    shot.opening == opening and if shot.color == "Jade" { 2 <= reach <= 4 } else { reach >= 4 }
+    shot.opening == opening and if shot.color == "Jade" { 2 <= ring <= 4 } else { ring >= 4 }
   })
 }
 
@@ -178,7 +178,7 @@ fn punch_exactly(seat: Seat, edit work: Work, holes: [Spot]) {
   }
 }
 
-fn aim(edit seat: Seat, shot: Shot) {
+fn set_lantern(edit seat: Seat, shot: Shot) {
   seat.tab.click(shot.color)
   seat.tab.press("o")
   for (blade, line, wide) in [
@@ -272,7 +272,7 @@ fn play_at_random(seed: u64, steps: Int) -> List<Outcome> {
     match rng.below(10) {
       0..=2 => {
         color = if rng.below(2) == 0 { "Jade" } else { "Ruby" }
-        aim(edit seat, Shot { color, opening: Opening.all[rng.below(Opening.all.size)] })
+        set_lantern(edit seat, Shot { color, opening: Opening.all[rng.below(Opening.all.size)] })
         if rng.below(4) > 0 {
           seat.tab.press("l")
           if not work.is_open and not work.shots.has(seat.shot) { work.shots.push(seat.shot) }

@@ -22,7 +22,6 @@ var home = @progress.value.first_shut(citadel) else citadel[0]
 
 live asked_for = router.query("gate")
 pub live here = Gate.named(@asked_for else "") else @home
-pub live current = round_at(@here)
 
 task report_broken_link {
   restart on @asked_for

@@ -23,7 +23,7 @@ pub fn Likeness.percent(self) -> Int {
   100 * @shared / (@shared + max(@missing, @stray))
 }
 
-pub fn Likeness.score(self) -> Text { "{@percent()}% alike." }
+pub fn Likeness.headline(self) -> Text { "{@percent()}% alike." }
 
 pub fn Likeness.describe(self) -> Text {
   if @is_exact { return "The two lights are exactly the same." }

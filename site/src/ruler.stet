@@ -4,7 +4,7 @@ import ./beam { Beam }
 import ./wave
 
 pub view Ruler(beam: Beam) {
-  live arm = 100.0 / wave.reach(beam.nanometers)
+  live arm = 100.0 / wave.orders_to_edge(beam.nanometers)
   live outline = "M 0 {-@arm} V 0 H {@arm} M -3 {-@arm} h 6 M {@arm} -3 v 6"
 
   <svg class="ruler" viewBox="-100 -100 200 200" aria-hidden="true">

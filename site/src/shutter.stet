@@ -38,9 +38,9 @@ pub fn Shutter.is_open(self) -> Bool {
   self == Shutter {}
 }
 
-// Names the window by its corners, as in "B1–D7".
+// Names the window by its corners, as in "B1–D7", unless the shutter covers nothing.
 pub fn Shutter.name(self) -> Text {
-  if @is_open() { return "open" }
+  if @is_open() { return "No shutter" }
   (first, last) = (Cell { column: @left, row: @top }, Cell { column: @right, row: @bottom })
   if first == last { first.name() } else { "{first.name()}–{last.name()}" }
 }

@@ -19,8 +19,9 @@ pub fn Spacing.between(a: Cell, b: Cell) -> Spacing {
 
 pub fn Spacing.length_squared(self) -> Int { @right * @right + @down * @down }
 
-// The larger of its columns apart and its rows apart.
-pub fn Spacing.reach(self) -> Int { max(@right.abs(), @down) }
+// Which square ring of the chart it's on, counted out from the center. That's the larger of its
+// columns apart and its rows apart.
+pub fn Spacing.ring(self) -> Int { max(@right.abs(), @down) }
 
 // The step from the upper hole to the lower one, as in "3 left, 2 down".
 pub fn Spacing.describe(self) -> Text {

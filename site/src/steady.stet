@@ -33,11 +33,11 @@ pub view SteadyLikeness(likeness: Likeness?, otherwise: Str) {
   <div class="steady likeness">
     <Room words={otherwise} is_bold/>
     for wordy in wordiest key wordy {
-      <Room words="{wordy.score()} {wordy.describe()}" is_bold/>
+      <Room words="{wordy.headline()} {wordy.describe()}" is_bold/>
     }
     <p role="status">
       if likeness is some(found) {
-        <strong>{found.score()}</strong> " {found.describe()}"
+        <strong>{found.headline()}</strong> " {found.describe()}"
       } else {
         {otherwise}
       }

@@ -2,7 +2,7 @@
 import ./likeness { Likeness, compare }
 
 fn word_sizes(likeness: Likeness) -> List<Int> {
-  "{likeness.score()} {likeness.describe()}".words().list().map(word => Int(word.char_count()))
+  "{likeness.headline()} {likeness.describe()}".words().list().map(word => Int(word.char_count()))
 }
 
 // Whether each of these words fits over one of those, in order, so that it wraps to no more lines.

@@ -46,11 +46,7 @@ fn describe_cost(round: Round) -> Text {
 
 view Onward() {
   if journey.here.is_wild() {
-    <button
-      class="primary"
-      autofocus
-      on.click={journey.go_to_wild_gate(journey.current.hole_count())}
-    >
+    <button class="primary" autofocus on.click={journey.go_to_wild_gate(game.current.hole_count())}>
       "Find another wild gate"
     </button>
   } else if journey.next_gate is some(next) {

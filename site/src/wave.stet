@@ -12,12 +12,13 @@ import ./spacing { Spacing, spacings }
 const pinhole_width = 0.62
 
 // How many orders fit between the middle of the wall and its edge. Longer waves spread wider.
-pub fn reach(nanometers: F64) -> F64 { 780.0 / nanometers }
+pub fn orders_to_edge(nanometers: F64) -> F64 { 780.0 / nanometers }
 
 // Returns the brightness of `size` by `size` pixels, row by row, where 1 is the middle of a single
 // hole's light.
 pub fn brightness(light: Light, nanometers: F64, size: Size) -> List<F64> {
-  orders = List.filled_by(size, i => (F64(2 * i + 1) / F64(size) - 1.0) * reach(nanometers))
+  orders =
+    List.filled_by(size, i => (F64(2 * i + 1) / F64(size) - 1.0) * orders_to_edge(nanometers))
   columns = orders.map(x => Harmonics(x))
   var pixels = List.filled(size * size, 0.0)
 
@@ -41,9 +42,9 @@ pub fn brightness(light: Light, nanometers: F64, size: Size) -> List<F64> {
 // crosses the wall, returns the point of its middle that's nearest to the wall's own, as fractions
 // of the way to the edge.
 pub fn bright_stripes(spacing: Spacing, nanometers: F64) -> List<(F64, F64)> {
-  slip_at_corner = F64(spacing.right.abs() + spacing.down) * reach(nanometers)
+  slip_at_corner = F64(spacing.right.abs() + spacing.down) * orders_to_edge(nanometers)
   outermost = (slip_at_corner.ceil().to_int() else panic("a wall has a width")) - 1
-  scale = F64(spacing.length_squared()) * reach(nanometers)
+  scale = F64(spacing.length_squared()) * orders_to_edge(nanometers)
   List.filled_by(2 * outermost + 1, i => {
     slip = i - outermost
     (F64(slip * spacing.right) / scale, F64(slip * spacing.down) / scale)

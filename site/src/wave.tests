@@ -50,7 +50,7 @@ fn count_dark_stripes(drawing: Str, beam: Beam) -> Int {
   size = 201
   pixels = brightness(Light.through(Plate.drawn(drawing), Shutter {}), beam.nanometers, size)
   middle = size * size / 2
-  end = middle + (100.5 / reach(beam.nanometers)).to_int_clamped(0, 100)
+  end = middle + (100.5 / orders_to_edge(beam.nanometers)).to_int_clamped(0, 100)
   var count = 0
   for at in middle..end {
     if pixels[at] < pixels[at - 1] and pixels[at] <= pixels[at + 1] { count += 1 }
