@@ -1,6 +1,7 @@
 // What each cell of the spacing chart says. The round gives out only what's been paid for, and
 // nothing here can change it.
 import ./grid { Cell }
+import ./hint
 import ./light { Light, in_window, pairs_apart }
 import ./plate { Plate }
 import ./round { Round }
@@ -71,7 +72,7 @@ pub proof fn tells_nothing_unpaid(
 
   // Nor can aiming a hint, so long as both have one left to give.
   claim if one.has_hint_left() and other.has_hint_left() {
-    one.hint_aim(spacing) == other.hint_aim(spacing)
+    hint.aim(one, spacing) == hint.aim(other, spacing)
   }
 
   if spacing.is_real() and one.exposures.any(exposure => exposure.shutter == shutter) {

@@ -31,7 +31,7 @@ pub view HintPanel() {
         <Icon name={icons.lightbulb}/>"Take a hint"
       </button>
       <p class="placeholder">
-        if game.current.hint_aim(game.chosen) is some(aimed) {
+        if hint.aim(game.current, game.chosen) is some(aimed) {
           <b>"Aimed at {aimed.describe()}."</b>
           " If the emblem has no such spacing, it names another. Either way it costs as much as an exposure."
         } else if game.current.is_open or game.current.has_hint_left() {

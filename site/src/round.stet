@@ -6,7 +6,7 @@ import ./hint
 import ./light { Light, in_window, pairs_apart }
 import ./plate { Plate }
 import ./shutter { Shutter }
-import ./spacing { Spacing, spacings }
+import ./spacing { Spacing }
 import ./twins
 import ./verdict { Exposure, Verdict, judge }
 
@@ -124,7 +124,7 @@ pub spec fn Round.has_paid_for(self, shutter: Shutter, spacing: Spacing) -> Bool
     })
 }
 
-fn Round.has_read(self, shutter: Shutter, spacing: Spacing) -> Bool {
+pub fn Round.has_read(self, shutter: Shutter, spacing: Spacing) -> Bool {
   claim result == @has_paid_for(shutter, spacing)
 
   if @is_open { return true }
@@ -155,69 +155,21 @@ pub fn Round.revealed_emblem(self) -> Plate? {
 pub fn Round.has_hint_left(self) -> Bool {
   claim result == not (@is_open or hint.all_are_named(@emblem, @hints))
 
-  not @is_open and hint.choose(@emblem, @trial, @hints) is not none
+  not @is_open and hint.any_is_left(@emblem, @hints)
 }
 
-// The spacing that choosing this cell of the chart aims a hint at, if any. Choosing is free, so
-// this mustn't ask whether the emblem has that spacing.
-pub fn Round.hint_aim(self, chosen: Spacing?) -> Spacing? {
-  claim result is none or result == chosen
-  claim if chosen is some(cell) {
-    (result is none)
-      == (not @has_hint_left() or @hints.has(cell) or @has_paid_for(Shutter {}, cell))
+// `chosen` is the spacing that's chosen on the chart, which may aim the hint.
+fn Round.take_hint(edit self, chosen: Spacing?) {
+  claim match hint.choose(old self, @emblem, chosen) {
+    some(named) => identical(self, Round { ..old self, hints: old @hints + [named] })
+    none => identical(self, old self)
   }
 
-  spacing = try chosen
-  if @hints.has(spacing) or @has_read(Shutter {}, spacing) or not @has_hint_left() { return none }
-  spacing
-}
-
-fn Round.take_hint(edit self, chosen: Spacing? = none) {
-  claim identical(self, Round { ..old self, hints: @hints })
   claim @hints.size == old @hints.size + Int(old @has_hint_left())
   claim @cost() == old @cost() + Int(old @has_hint_left())
-  claim @names_any_true_aim(chosen, old self)
+  claim hint.named_its_aim_unless_it_missed(old self, chosen, self)
 
-  // A hint repeats what the no-shutter chart says only once it has nothing else to name.
-  claim every named in @hints[old @hints.size..] {
-    not @has_paid_for(Shutter {}, named) or every other in spacings {
-      not hint.occurs(other, @emblem) or @hints.has(other) or @has_paid_for(Shutter {}, other)
-    }
-  }
-
-  if @is_open { return }
-
-  // A hint has to be true, so one that's aimed at a spacing which the emblem lacks names another.
-  if @hint_aim(chosen) is some(aimed) and hint.occurs(aimed, @emblem) {
-    @hints.push(aimed)
-    return
-  }
-
-  charted = spacings.filter(spacing => @has_read(Shutter {}, spacing))
-  proof spacing.each_is_listed_once()
-  prove every other in spacings { charted.has(other) == @has_paid_for(Shutter {}, other) }
-  if hint.choose(@emblem, @trial, @hints, charted: charted) is some(named) { @hints.push(named) }
-}
-
-// If the hint was aimed at a spacing of the emblem, that's the one that it named.
-pub spec fn Round.names_any_true_aim(self, chosen: Spacing?, before: Round) -> Bool {
-  if before.hint_aim(chosen) is some(aimed) and hint.occurs(aimed, @emblem) {
-    @hints == before.hints + [aimed]
-  } else {
-    true
-  }
-}
-
-// Otherwise the choice makes no difference, so a miss costs no more and still buys the best hint.
-pub proof fn a_miss_changes_nothing(round: Round, chosen: Spacing) {
-  require round.hint_aim(chosen) is none or not hint.occurs(chosen, round.emblem)
-  claim identical(round.after_hint(chosen), round.after_hint(none))
-}
-
-spec fn Round.after_hint(self, chosen: Spacing?) -> Round {
-  var after = self
-  after.take_hint(chosen: chosen)
-  after
+  if hint.choose(self, @emblem, chosen) is some(named) { @hints.push(named) }
 }
 
 // Whether the trial plate has enough holes and agrees with every picture so far, of which there's
@@ -264,7 +216,7 @@ pub fn Round.play(edit self, play: Play) -> ignorable Verdict? {
 
   match play {
     :expose(exposure) => @expose(exposure)
-    :take_hint(chosen) => @take_hint(chosen: chosen)
+    :take_hint(chosen) => @take_hint(chosen)
     :set_trial(trial) => @set_trial(trial)
     :try_gate => return @try_gate()
   }
@@ -280,7 +232,7 @@ pub spec fn Round.shows(self, play: Play, before: Round) -> Bool {
       and @cost() == before.cost() + Int(not before.exposures.has(exposure))
       and identical(self, Round { ..before, exposures: @exposures })
     :take_hint(chosen) => @cost() == before.cost() + Int(before.has_hint_left())
-      and @names_any_true_aim(chosen, before)
+      and hint.named_its_aim_unless_it_missed(before, chosen, self)
       and identical(self, Round { ..before, hints: @hints })
     :set_trial(trial) => identical(self, Round { ..before, trial })
     :try_gate => identical(self, Round { ..before, is_open: @is_open })
