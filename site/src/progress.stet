@@ -57,7 +57,7 @@ pub fn Progress.round_at(self, gate: Gate) -> Round {
 // Returns the verdict, if the play was a try.
 pub fn Progress.play(edit self, gate: Gate, play: Play) -> Verdict? {
   spec before = old @round_at(gate)
-  claim @round_at(gate).follows(before) and @round_at(gate).shows(play, before)
+  claim @round_at(gate).follows(before) and @round_at(gate).is_outcome_of(play, before)
   claim every other: Gate {
     other.id == gate.id or identical(@round_at(other), old @round_at(other))
   }

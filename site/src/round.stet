@@ -1,5 +1,6 @@
 // One player's work on one gate. The emblem is private to this file, so the rest of the page learns
-// about it only through what the player has paid for.
+// about it only through what the player has paid for. After the round and its rules come three
+// parts: what the page may ask of it, what the chart has read, and the plays.
 import json { Json }
 import ./grid { Cell }
 import ./hint
@@ -68,6 +69,11 @@ pub fn Round.new(emblem: Plate, trial: Plate = Plate()) -> Round {
   Round { emblem, trial }
 }
 
+// Claims in other files can name the emblem by this, though their code can't.
+pub spec fn Round.hidden_emblem(self) -> Plate { @emblem }
+
+// What the page may ask of a round.
+
 // Whether this round's emblem has just those holes.
 pub fn Round.hides(self, plate: Plate) -> Bool {
   claim result == every cell: Cell { @emblem.holes.has(cell) == plate.holes.has(cell) }
@@ -80,19 +86,6 @@ pub fn Round.hole_count(self) -> Size { @emblem.holes.size }
 // A hint costs as much as an exposure.
 pub fn Round.cost(self) -> Int { @exposures.size + @hints.size }
 
-// Takes a picture, unless it has been taken already or the gate is open.
-fn Round.expose(edit self, exposure: Exposure) {
-  spec is_new = not old @is_open and not old @exposures.has(exposure)
-  claim if is_new {
-    identical(self, Round { ..old self, exposures: old @exposures + [exposure] })
-  }
-
-  claim if not is_new { identical(self, old self) }
-  claim @cost() == old @cost() + Int(is_new)
-
-  if not @is_open and not @exposures.has(exposure) { @exposures.push(exposure) }
-}
-
 // The emblem's light in that exposure, or none if it hasn't been taken. Once the gate is open,
 // every picture is free.
 pub fn Round.emblem_light(self, exposure: Exposure) -> Light? {
@@ -102,6 +95,37 @@ pub fn Round.emblem_light(self, exposure: Exposure) -> Light? {
   if not @is_open and not @exposures.has(exposure) { return none }
   Light.through(@emblem, exposure.shutter)
 }
+
+pub fn Round.revealed_emblem(self) -> Plate? {
+  claim (result is none) == not @is_open
+  claim if result is some(shown) { identical(shown, @emblem) }
+
+  if @is_open { @emblem } else { none }
+}
+
+pub fn Round.has_hint_left(self) -> Bool {
+  claim result == not (@is_open or hint.all_are_named(@emblem, @hints))
+
+  not @is_open and hint.any_is_left(@emblem, @hints)
+}
+
+// Whether the trial plate has enough holes and agrees with every picture so far, of which there's
+// at least one. The player can see all of that for themselves.
+pub fn Round.looks_right(self) -> Bool {
+  spec agrees = every exposure in @exposures {
+    Light.through(@trial, exposure.shutter) == Light.through(@emblem, exposure.shutter)
+  }
+
+  claim result == (@trial.holes.size == @emblem.holes.size and @exposures.size > 0 and agrees)
+
+  @trial.holes.size == @hole_count()
+    and not @exposures.is_empty()
+    and @exposures.all(
+      exposure => @emblem_light(exposure) == Light.through(@trial, exposure.shutter)
+    )
+}
+
+// What the chart has read.
 
 // An exposure that lights more of the emblem's holes than this reads nothing for the chart.
 pub const most_readable_holes = 6
@@ -124,6 +148,7 @@ pub spec fn Round.has_paid_for(self, shutter: Shutter, spacing: Spacing) -> Bool
     })
 }
 
+// Whether the chart for this shutter has the emblem's count at this spacing.
 pub fn Round.has_read(self, shutter: Shutter, spacing: Spacing) -> Bool {
   claim result == @has_paid_for(shutter, spacing)
 
@@ -142,20 +167,50 @@ pub fn Round.emblem_pairs(self, shutter: Shutter, spacing: Spacing) -> Int? {
   light.count_lit_pairs(@emblem, shutter, spacing)
 }
 
-// Claims in other files can name the emblem by this, though their code can't.
-pub spec fn Round.hidden_emblem(self) -> Plate { @emblem }
+// The plays, which are all that changes a round.
 
-pub fn Round.revealed_emblem(self) -> Plate? {
-  claim (result is none) == not @is_open
-  claim if result is some(shown) { identical(shown, @emblem) }
+pub type Play = expose(Exposure) | take_hint(chosen: Spacing?) | set_trial(Plate) | try_gate
 
-  if @is_open { @emblem } else { none }
+// Returns the verdict, if the play was a try.
+pub fn Round.play(edit self, play: Play) -> ignorable Verdict? {
+  claim @is_outcome_of(play, old self)
+
+  match play {
+    :expose(exposure) => @expose(exposure)
+    :take_hint(chosen) => @take_hint(chosen)
+    :set_trial(trial) => @set_trial(trial)
+    :try_gate => return @try_gate()
+  }
+
+  none
 }
 
-pub fn Round.has_hint_left(self) -> Bool {
-  claim result == not (@is_open or hint.all_are_named(@emblem, @hints))
+// The play has had its effect, and no other. An open gate takes no more plays.
+pub spec fn Round.is_outcome_of(self, play: Play, before: Round) -> Bool {
+  if before.is_open { return identical(self, before) }
+  match play {
+    :expose(exposure) => @exposures.has(exposure)
+      and @cost() == before.cost() + Int(not before.exposures.has(exposure))
+      and identical(self, Round { ..before, exposures: @exposures })
+    :take_hint(chosen) => @cost() == before.cost() + Int(before.has_hint_left())
+      and hint.named_its_aim_unless_it_missed(before, chosen, self)
+      and identical(self, Round { ..before, hints: @hints })
+    :set_trial(trial) => identical(self, Round { ..before, trial })
+    :try_gate => identical(self, Round { ..before, is_open: @is_open })
+  }
+}
 
-  not @is_open and hint.any_is_left(@emblem, @hints)
+// Takes a picture, unless it has been taken already or the gate is open.
+fn Round.expose(edit self, exposure: Exposure) {
+  spec is_new = not old @is_open and not old @exposures.has(exposure)
+  claim if is_new {
+    identical(self, Round { ..old self, exposures: old @exposures + [exposure] })
+  }
+
+  claim if not is_new { identical(self, old self) }
+  claim @cost() == old @cost() + Int(is_new)
+
+  if not @is_open and not @exposures.has(exposure) { @exposures.push(exposure) }
 }
 
 // `chosen` is the spacing that's chosen on the chart, which may aim the hint.
@@ -170,22 +225,6 @@ fn Round.take_hint(edit self, chosen: Spacing?) {
   claim hint.named_its_aim_unless_it_missed(old self, chosen, self)
 
   if hint.choose(self, @emblem, chosen) is some(named) { @hints.push(named) }
-}
-
-// Whether the trial plate has enough holes and agrees with every picture so far, of which there's
-// at least one. The player can see all of that for themselves.
-pub fn Round.looks_right(self) -> Bool {
-  spec agrees = every exposure in @exposures {
-    Light.through(@trial, exposure.shutter) == Light.through(@emblem, exposure.shutter)
-  }
-
-  claim result == (@trial.holes.size == @emblem.holes.size and @exposures.size > 0 and agrees)
-
-  @trial.holes.size == @hole_count()
-    and not @exposures.is_empty()
-    and @exposures.all(
-      exposure => @emblem_light(exposure) == Light.through(@trial, exposure.shutter)
-    )
 }
 
 // The plate that opened a gate stays in it.
@@ -205,38 +244,6 @@ fn Round.try_gate(edit self) -> Verdict {
   found = judge(@trial, @emblem, @exposures)
   @is_open = found == :accepted
   found
-}
-
-// All that a player can do to a round.
-pub type Play = expose(Exposure) | take_hint(chosen: Spacing?) | set_trial(Plate) | try_gate
-
-// Returns the verdict, if the play was a try.
-pub fn Round.play(edit self, play: Play) -> ignorable Verdict? {
-  claim @shows(play, old self)
-
-  match play {
-    :expose(exposure) => @expose(exposure)
-    :take_hint(chosen) => @take_hint(chosen)
-    :set_trial(trial) => @set_trial(trial)
-    :try_gate => return @try_gate()
-  }
-
-  none
-}
-
-// The play has had its effect, and no other. An open gate takes no more plays.
-pub spec fn Round.shows(self, play: Play, before: Round) -> Bool {
-  if before.is_open { return identical(self, before) }
-  match play {
-    :expose(exposure) => @exposures.has(exposure)
-      and @cost() == before.cost() + Int(not before.exposures.has(exposure))
-      and identical(self, Round { ..before, exposures: @exposures })
-    :take_hint(chosen) => @cost() == before.cost() + Int(before.has_hint_left())
-      and hint.named_its_aim_unless_it_missed(before, chosen, self)
-      and identical(self, Round { ..before, hints: @hints })
-    :set_trial(trial) => identical(self, Round { ..before, trial })
-    :try_gate => identical(self, Round { ..before, is_open: @is_open })
-  }
 }
 
 // The order in which the emblem's holes were saved makes no difference to a try.
