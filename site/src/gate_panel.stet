@@ -1,6 +1,8 @@
 // The gate's side of the bench, where an exposure is set up and taken.
 import browser
 import icons { Icon }
+import ./beam_choice { BeamChoice }
+import ./blades { BladeSliders, Blades }
 import ./coordinates { Coordinates }
 import ./easel { keep_painted }
 import ./figure { Figure }
@@ -14,15 +16,15 @@ import ./shutter { Shutter }
 pub view GatePanel() {
   <section class="panel gate-panel" aria-label="The gate">
     <h3>"The gate"</h3>
-    <lantern.BeamChoice/>
+    <BeamChoice/>
     <div class="mount">
       <GateFace/>
       if game.current.revealed_emblem() is some(emblem) {
         <Figure plate={emblem} label="The emblem"/>
       }
-      <lantern.Blades/>
+      <Blades/>
       <Coordinates/>
-      <lantern.BladeSliders/>
+      <BladeSliders/>
     </div>
     <p class="shutter-state">
       if lantern.shutter.is_open() {

@@ -1,10 +1,10 @@
 // The player's side of the bench: the trial plate, its tools, and the button that tries it.
 import icons { Icon }
+import ./blades { Blades }
 import ./coordinates { Coordinates }
 import ./game
 import ./grid { Move }
 import ./journey
-import ./lantern
 import ./marks { Joins }
 import ./plate_editor { PlateEditor }
 import ./round { Round }
@@ -35,7 +35,7 @@ pub view PlatePanel() {
         on.preview={game.preview(value)}
         on.change={game.set_trial(value)}
       />
-      <lantern.Blades/>
+      <Blades/>
       <Joins/>
       <Coordinates/>
     </div>

@@ -1,29 +1,3 @@
-.beams { display: grid; grid-template-columns: repeat(4, 1fr); gap: 0; }
-
-.beams button {
-  display: grid;
-  justify-items: center;
-  gap: 5px;
-  padding: 7px 0 3px;
-  border-radius: 8px;
-  color: var(--frost);
-  font-size: 0.72rem;
-}
-
-.beams button::before {
-  content: "";
-  width: 13px;
-  height: 13px;
-  rotate: 45deg;
-  border-radius: 2px;
-  background: linear-gradient(135deg, #fff -30%, var(--gem) 55%);
-  opacity: 0.6;
-}
-
-.beams button:hover { background: #9fc4ff14; }
-.beams button[aria-pressed="true"] { color: #fff; background: color-mix(in srgb, var(--gem) 18%, transparent); }
-.beams button[aria-pressed="true"]::before { opacity: 1; box-shadow: 0 0 12px 2px var(--gem); }
-
 /* A thumb is half a cell wide, which lines its outer side up with the edge of its blade. */
 .blade-slider {
   --thumb-width: calc(100cqw / 14);
@@ -83,7 +57,7 @@
 .blade.bottom { bottom: -2px; }
 
 @media (forced-colors: active) {
-  .beams button::before, .blade-slider, .blades { forced-color-adjust: none; }
+  .blade-slider, .blades { forced-color-adjust: none; }
   .blade-slider { --thumb-color: CanvasText; --track-color: CanvasText; }
   .blade { background: repeating-linear-gradient(45deg, CanvasText 0 2px, Canvas 2px 8px); box-shadow: 0 0 0 2px CanvasText; }
 }
