@@ -4,7 +4,7 @@ import widgets/tooltips
 import ./album { Album }
 import ./brief { Brief }
 import ./chart_panel { ChartPanel }
-import ./forge
+import ./forge_save
 import ./game
 import ./gate_panel { GatePanel }
 import ./hint_panel { HintPanel }
@@ -20,8 +20,8 @@ import ./walls { Comparison, EmblemWall, TrialWall }
 // Nobody's progress is erased without their say.
 claim before journey.start_over() { dialog.confirm returned true }
 
-// Apart from that, only a play changes the saved progress. `forge.save` proves that it doesn't.
-claim never uses Storage.set except [journey.make, journey.start_over, forge.save]
+// Apart from that, only a play changes the saved progress. The forge proves that it doesn't.
+claim never uses Storage.set except [journey.make, journey.start_over, forge_save.save]
 
 view Page() {
   <SteadyPage

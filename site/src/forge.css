@@ -2,9 +2,6 @@
 .anvil { display: grid; grid-template-columns: 1fr 1fr; align-items: center; gap: 24px; margin: 20px 4px; }
 .anvil :global(.picture) { border-radius: 6px; }
 
-.invitation { display: flex; align-items: center; gap: 8px; min-height: 40px; }
-.invitation input { flex: 1; min-width: 0; }
-.invitation button { flex: none; min-width: 8.5rem; }
 footer { display: flex; flex-wrap: wrap; justify-content: start; gap: 0; margin-top: 14px; }
 footer button:last-child { margin-left: auto; }
 
