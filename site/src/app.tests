@@ -1,7 +1,36 @@
 import test_tabs { css, open_tab }
-import ./player { chart_cell, click_each, emblem_wall, plate, punch }
+import ./player { chart_cell, click_each, drag, emblem_wall, gate_title, plate, punch, punched }
 
 with test_tabs
+
+test "the first gate opens just as README.md says" {
+  tab = open_tab("/")
+  gauge = css(".comparison p")
+  expect gate_title(tab) == "The Outer Gate" and punched(tab) == ["C3", "D5"]
+  expect tab.attribute("Jade", "aria-pressed") == "true"
+
+  tab.click("Expose")
+  expect tab.texts(css(".emblem-wall .light-meter")) == ["2 holes lit"]
+  expect tab.texts(gauge) == ["0% alike. You have 0 of its 1 set of stripes, and 1 stray set."]
+
+  tab.click(chart_cell(3, 0))
+  expect tab.texts(css(".readout")) == ["3 right: 1 in the emblem, 0 on your plate (missing)"]
+
+  drag(tab, plate(), ["D5", "F3"])
+  expect tab.texts(gauge) == ["100% alike. The two lights are exactly the same."]
+
+  tab.click("Try it in the gate")
+  expect tab.attribute(css(".victory .stars"), "aria-label") == "3 of 3 stars"
+  expect tab.attribute(css(".victory .figure"), "aria-label") == "The emblem: C4, F4"
+  expect tab.texts(css(".victory h2, .victory p")) == [
+    "The Twins",
+    "It took 1 exposure. Par is 1.",
+    "Yours is shifted or half-turned, but no picture told them apart.",
+  ]
+
+  tab.click(css(".victory a", text: "On to The Leaning Gate"))
+  expect gate_title(tab) == "The Leaning Gate"
+}
 
 test "nothing runs off the side of a narrow screen" {
   tab = open_tab("/?gate=9")
